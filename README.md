@@ -1,0 +1,3 @@
+# Old News from Port
+
+A sea trading game where prices travel only as fast as ships.

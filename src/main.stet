@@ -1,0 +1,23 @@
+import cli
+import io
+import system
+import ./game { Game }
+
+// Old News from Port, a sea trading game. Type help once it starts.
+data Options {}
+
+Options is cli.Cli
+
+fn play(edit game: Game) {
+  while not game.is_over {
+    line = io.read_stdin_line(system.no_limit) else return
+    Console.print(game.respond(line.utf8_lossy()))
+  }
+}
+
+fn main() -> u8 {
+  _ = cli.read<Options>("old-news") catch e { return cli.report(e) }
+  var game = Game()
+  play(edit game) catch e { return io.report(1, "old-news: {e}") }
+  0
+}

@@ -1,0 +1,31 @@
+// Reads the names and numbers in what the player types.
+import ./atlas { Port }
+
+// Something that the player asked for and can't have. It leaves the game as it was.
+pub data Mistake { message: Text }
+
+// Any beginning of a name will do, as long as only one of the names begins that way.
+pub fn pick<T: Copy>(word: Str, noun: Str, choices: [T], name: fn(T) -> Text) -> T {
+  if choices.first_where(choice => name(choice) == word) is some(exact) { return exact }
+
+  matches = choices.filter(choice => name(choice).starts_with(word))
+  if matches is [only] { return only }
+
+  if matches.is_empty() {
+    fail Mistake { message: "That isn't {noun}. Choose from {choices.map(name).join(", ")}." }
+  }
+
+  fail Mistake { message: "Do you mean {matches.map(name).join(" or ")}?" }
+}
+
+pub fn read_port(word: Str) -> Port {
+  if word == "home" { return atlas.home }
+  pick(word, "a port", Port.all, it => it.name)
+}
+
+expect read_port("home") == :aldermouth and read_port("h") == :hespera
+expect read_port("atlantis") fails Mistake { .. }
+
+expect pick("w", "a good", atlas.Good.all, good => good.name) fails Mistake {
+  message: "Do you mean wool or wine?",
+}
