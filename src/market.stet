@@ -1,0 +1,95 @@
+// One port's prices, and how trade and time move them.
+import random
+import ./atlas { Good, Port }
+
+// Crowns for one lot.
+pub type Price = Int where it >= 1
+pub type Prices = [Price; 6]  // One for each Good.
+
+// A run of lots that changed hands. There may be none, if the price was wrong.
+pub data Deal { good: Good, lots: Size, crowns: Int, price_before: Price, price_after: Price }
+
+pub type Market { pub readonly place: Port, pub readonly prices: Prices }
+
+pub fn usual_price(place: Port, good: Good) -> Price {
+  percent = if good == place.makes {
+    55
+  } else if good == place.wants or good == place.also_wants {
+    150
+  } else {
+    100
+  }
+
+  good.worth * percent / 100
+}
+
+pub fn Market.new(place: Port) -> Market {
+  var prices: Prices = [1; 6]
+  for good in Good.all { prices[Int(good)] = usual_price(place, good) }
+  Market { place, prices }
+}
+
+pub fn Market.price(self, good: Good) -> Price { @prices[Int(good)] }
+
+// Each lot moves the price by about one part in a hundred, and changes hands at the new price.
+pub fn next_ask(price: Int) -> Int { price + 1 + price / 120 }
+pub fn next_bid(price: Int) -> Int { price - 1 - price / 120 }
+
+pub fn Market.sell(edit self, good: Good, offered: Size, floor: Price) -> Deal {
+  claim result.good == good and result.lots <= offered
+  claim result.price_before == (old self).price(good) and result.price_after == @price(good)
+
+  // Every lot that's sold pushes the price down.
+  claim @price(good) <= (old self).price(good) - result.lots
+
+  // No lot goes for less than the floor, and none is held back that would have fetched it.
+  claim if result.lots > 0 { result.price_after >= floor }
+  claim result.lots * result.price_after <= result.crowns <= result.lots * result.price_before
+  claim result.lots == offered or next_bid(@price(good)) < floor
+
+  price_before = @price(good)
+  var price = price_before, lots: Size = 0, crowns = 0
+  while lots < offered and next_bid(price) >= floor {
+    price = next_bid(price)
+    lots += 1
+    crowns += price
+  }
+
+  @prices[Int(good)] = price
+  Deal { good, lots, crowns, price_before, price_after: price }
+}
+
+pub fn Market.buy(edit self, good: Good, wanted: Size, ceiling: Price, purse: Int) -> Deal {
+  require purse >= 0
+
+  claim result.good == good and result.lots <= wanted and 0 <= result.crowns <= purse
+  claim result.price_before == (old self).price(good) and result.price_after == @price(good)
+  claim @price(good) >= (old self).price(good) + result.lots
+
+  // No lot costs more than the ceiling, and only the ceiling or the purse cuts a purchase short.
+  claim if result.lots > 0 { result.price_after <= ceiling }
+  claim result.lots * result.price_before <= result.crowns <= result.lots * result.price_after
+  claim result.lots == wanted or next_ask(@price(good)) > min(ceiling, purse - result.crowns)
+
+  price_before = @price(good)
+  var price = price_before, lots: Size = 0, crowns = 0
+  while lots < wanted and next_ask(price) <= min(ceiling, purse - crowns) {
+    price = next_ask(price)
+    lots += 1
+    crowns += price
+  }
+
+  @prices[Int(good)] = price
+  Deal { good, lots, crowns, price_before, price_after: price }
+}
+
+// Each price closes a little of the gap to its usual level, and wanders a little.
+pub fn Market.pass_day(edit self, edit rng: random.Rng) {
+  for good in Good.all {
+    price = @price(good)
+    hundredths = (usual_price(@place, good) - price) * 4 + price * rng.between(-2, 2)
+
+    // Rounding at random keeps a small gap from lasting forever. A price never falls to nothing.
+    @prices[Int(good)] = max(1, price + (hundredths + rng.below(100)).floor_div(100))
+  }
+}

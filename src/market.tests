@@ -1,0 +1,52 @@
+const no_ceiling = 1_000_000
+const deep_purse = 1_000_000_000
+
+fn grain_at(price: Price) -> Market {
+  var market = Market(:corvessa)
+  market.prices[Int(Good.grain)] = price
+  market
+}
+
+test "each lot sold fetches less than the last, down to the floor" {
+  var market = grain_at(124)
+  deal = market.sell(:grain, 40, 117)
+  expect deal.lots == 4 and deal.crowns == 122 + 120 + 118 + 117
+  expect market == grain_at(117)
+}
+
+test "each lot bought costs more than the last, up to the ceiling" {
+  var market = grain_at(118)
+  deal = market.buy(:grain, 40, 123, deep_purse)
+  expect deal.lots == 3 and deal.crowns == 119 + 120 + 122
+  expect market == grain_at(122)
+}
+
+test "a purchase stops when the purse can't pay for the next lot" {
+  var market = grain_at(50)
+  expect market.buy(:grain, 40, no_ceiling, 51 + 52 + 52).lots == 2
+}
+
+test "a market that's swamped takes nothing for free" {
+  var market = grain_at(3)
+  expect market.sell(:grain, 40, 1).lots == 2 and market.price(:grain) == 1
+}
+
+test "turning a cargo round on the same quay never pays" {
+  for price in 60..1500 {
+    for lots in [1, 7, 50] {
+      var market = grain_at(price)
+      paid = market.buy(:grain, lots, no_ceiling, deep_purse).crowns
+      expect market.sell(:grain, lots, 1).crowns < paid
+
+      market = grain_at(price)
+      fetched = market.sell(:grain, lots, 1).crowns
+      expect market.buy(:grain, lots, no_ceiling, deep_purse).crowns > fetched
+    }
+  }
+}
+
+test "a market that's left alone returns to its usual price" (seed: u32) {
+  var market = grain_at(each(1, 900)), rng = random.new(seed)
+  for _ in 0..150 { market.pass_day(edit rng) }
+  expect 125 <= market.price(:grain) <= 210  // Corvessa usually pays 165.
+}
