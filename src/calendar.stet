@@ -1,6 +1,8 @@
 // Days since 1 January of the year in which the game is played. There are no leap years.
 pub type Day = Size
 
+pub const opening_day = 59  // 1 March. The world runs from New Year, so that there is news by then.
+
 const first_year = 1721
 
 table Month | title: Str | days: Int {

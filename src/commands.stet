@@ -1,12 +1,14 @@
 // Turns a line that the player typed into a command.
 import unicode
 import ./atlas { Port }
-import ./words { Mistake, read_port }
+import ./words { Mistake, read_number, read_port }
 
-pub type Command = chart(from: Port) | help | quit
+pub type Command = prices | chart(from: Port) | wait(days: Int) | help | quit
 
 table Verb | usage: Str     | purpose: Str {
+  prices   | "prices"       | "the latest prices that have reached you from each port"
   chart    | "chart [PORT]" | "the ports, their trades, and the days' sail to each"
+  wait     | "wait DAYS"    | "let the days go by"
   help     | "help"         | "this list"
   quit     | "quit"         | "walk away"
 }
@@ -18,8 +20,10 @@ pub fn parse(line: Str) -> Command {
   verb = words.pick(first, "a command", Verb.all, it => it.name)
 
   match (verb, typed[1..]) {
+    (:prices, []) => :prices
     (:chart, []) => :chart(atlas.home)
     (:chart, [place]) => :chart(read_port(place))
+    (:wait, [days]) => :wait(read_number(days, 1))
     (:help, []) => :help
     (:quit, []) => :quit
     else => fail Mistake { message: "Write it as: {verb.usage}" }

@@ -4,20 +4,23 @@ import system
 import ./game { Game }
 
 // Old News from Port, a sea trading game. Type help once it starts.
-data Options {}
+data Options {
+  seed: u32?,  // the same seed and the same commands give the same game
+}
 
 Options is cli.Cli
 
 fn play(edit game: Game) {
   while not game.is_over {
+    Console.print("\n{game.prompt()}")
     line = io.read_stdin_line(system.no_limit) else return
     Console.print(game.respond(line.utf8_lossy()))
   }
 }
 
 fn main() -> u8 {
-  _ = cli.read<Options>("old-news") catch e { return cli.report(e) }
-  var game = Game()
+  options = cli.read<Options>("old-news") catch e { return cli.report(e) }
+  var game = Game(options.seed else u32(Random.below(1_000_000)))
   play(edit game) catch e { return io.report(1, "old-news: {e}") }
   0
 }

@@ -16,3 +16,13 @@ test "the end of the input ends the game" with scenarios {
     expect ran.exit_code == 0 and ran.stdout.contains("That isn't a command.")
   })
 }
+
+test "a seed repeats a game, and another seed gives another" with scenarios {
+  scenarios.run(main, autostart: false, () => {
+    input = "wait 20\nprices\n"
+    first = run_command("--seed 7", input: input)
+    expect first.stdout.contains("-- Aldermouth, 21 Mar --")
+    expect run_command("--seed 7", input: input) == first
+    expect run_command("--seed 8", input: input) != first
+  })
+}

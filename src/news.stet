@@ -24,6 +24,8 @@ pub type News {
 pub type Passage { mail: News, pub readonly to: Port, pub readonly due: Day }
   claim @due >= @mail.day + sailing_days(@mail.place, @to)
 
+pub fn Passage.from(self) -> Port { @mail.place }
+
 pub fn News.new(place: Port) -> News { News { place, day: 0 } }
 
 pub fn News.pass_day(edit self) {

@@ -23,6 +23,14 @@ pub fn read_port(word: Str) -> Port {
   pick(word, "a port", Port.all, it => it.name)
 }
 
+pub fn read_number(word: Str, least: Int) -> Int {
+  number = word.replace(",", "").to_int()
+  if number is some(valid) and valid >= least { return valid }
+  fail Mistake { message: "That needs a whole number, {least} or more." }
+}
+
+expect read_number("4,000", 0) == 4000
+expect read_number(each("0", "-1", "x", "99999999999999999999"), 1) fails Mistake { .. }
 expect read_port("home") == :aldermouth and read_port("h") == :hespera
 expect read_port("atlantis") fails Mistake { .. }
 
