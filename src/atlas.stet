@@ -7,7 +7,7 @@ pub table Good | worth: Int {
   timber       | 130
   wool         | 160
   wine         | 210
-  spice        | 320
+  spice        | 260
 }
 
 // `x` and `y` count days' sail east and south. No two ports share an initial.

@@ -3,12 +3,20 @@ import unicode
 import ./atlas { Port }
 import ./words { Mistake, read_number, read_port }
 
-pub type Command = prices | chart(from: Port) | wait(days: Int) | help | quit
+pub type Command =
+  | prices
+  | news
+  | shipping(Port)
+  | chart(from: Port)
+  | wait(days: Int?)
+  | help
+  | quit
 
 table Verb | usage: Str     | purpose: Str {
   prices   | "prices"       | "the latest prices that have reached you from each port"
+  news     | "news [PORT]"  | "shortages and gluts, or the cargoes that have left a port"
   chart    | "chart [PORT]" | "the ports, their trades, and the days' sail to each"
-  wait     | "wait DAYS"    | "let the days go by"
+  wait     | "wait [DAYS]"  | "let the days go by, until something happens"
   help     | "help"         | "this list"
   quit     | "quit"         | "walk away"
 }
@@ -21,8 +29,11 @@ pub fn parse(line: Str) -> Command {
 
   match (verb, typed[1..]) {
     (:prices, []) => :prices
+    (:news, []) => :news
+    (:news, [place]) => :shipping(read_port(place))
     (:chart, []) => :chart(atlas.home)
     (:chart, [place]) => :chart(read_port(place))
+    (:wait, []) => :wait(none)
     (:wait, [days]) => :wait(read_number(days, 1))
     (:help, []) => :help
     (:quit, []) => :quit

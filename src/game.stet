@@ -1,8 +1,8 @@
 // Answers the player's lines. It uses no input or output of its own.
 import ./atlas
-import ./calendar { date }
+import ./calendar { Day, date }
 import ./letters
-import ./world { World }
+import ./world { Arrival, World }
 import ./chart
 import ./commands { Command }
 import ./words { Mistake }
@@ -24,6 +24,8 @@ pub fn Game.respond(edit self, line: Str) -> Text {
 fn Game.obey(edit self, command: Command) -> Text {
   match command {
     :prices => letters.price_table(@world.home_news())
+    :news => letters.rumors(@world.home_news())
+    :shipping(place) => letters.shipping_list(@world.home_news(), place)
     :wait(days) => @wait(days)
     :chart(from) => "{chart.map()}\n\n{chart.trades(from)}"
     :help => commands.help()
@@ -34,8 +36,27 @@ fn Game.obey(edit self, command: Command) -> Text {
   }
 }
 
-fn Game.wait(edit self, days: Int) -> Text {
+// With no number of days, this stops at word of a new shortage.
+fn Game.wait(edit self, days: Int?) -> Text {
   before = copy @world.home_news()
-  for _ in 0..days { _ = @world.pass_day() }
-  letters.fresh_prices(before, @world.home_news())
+  var lines = List<Text>()
+  while @world.today - before.day != days {
+    yesterday = copy @world.home_news()
+    arrivals = @world.pass_day()
+    headlines = letters.headlines(yesterday, @world.home_news())
+    if not headlines.lines.is_empty() {
+      lines.push(day_heading(@world.today, arrivals))
+      lines.extend(headlines.lines.map(line => "  {line}"))
+    }
+
+    if days is none and headlines.has_new_shortage { break }
+  }
+
+  lines.push(letters.fresh_prices(before, @world.home_news()))
+  lines.join("\n")
+}
+
+fn day_heading(day: Day, arrivals: [Arrival]) -> Text {
+  if arrivals.is_empty() { return "{date(day)}." }
+  "{date(day)}. Arrived: {arrivals.map(ship => "{ship.name} from {ship.from.title}").join(", ")}."
 }

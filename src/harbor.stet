@@ -3,15 +3,24 @@
 import random
 import ./atlas { Port }
 import ./market { Market }
-import ./news { News, Passage }
+import ./news { Clearance, News, Passage }
+import ./rivals { Rival }
+
+const days_on_shipping_list = 12
 
 pub type Business =
   | packet(round: List<Port>)  // Carries only mail, round and round the same ports.
+  | rival(Rival)
 
 pub data Vessel { name: Text, business: Business, passage: Passage }
 
 // Each harbor has its own luck, so that nothing elsewhere can show in what it draws.
-pub type Harbor { pub readonly news: News, market: Market, rng: random.Rng }
+pub type Harbor {
+  pub readonly news: News,
+  market: Market,
+  cleared: List<Clearance> = [],
+  rng: random.Rng,
+}
   claim @market.place == @news.place
 
 pub fn Harbor.new(place: Port, seed: Int) -> Harbor {
@@ -26,24 +35,40 @@ pub fn Harbor.run_day(edit self, take arrivals: List<Vessel>) -> List<Vessel> {
   @market.pass_day(edit @rng)
   for vessel in arrivals { @news.receive(vessel.passage) }
 
-  var leaving = List<(Vessel, Port)>()
-  for vessel in take arrivals {
-    next = match vessel.business {
-      :packet(round) => next_call(round, @news.place)
-    }
-
-    leaving.push((vessel, next))
-  }
+  var next_ports = List<Port>()
+  for edit vessel in arrivals { next_ports.push(@do_business(edit vessel)) }
 
   // The mail is closed last, so that it tells of the day's trade.
-  @news.post_report(@market)
-
-  var sailed = List<Vessel>()
-  for (vessel, next) in take leaving {
-    sailed.push(Vessel { ..vessel, passage: @news.send(next, weather_delay(edit @rng)) })
+  @cleared.retain(clearance => clearance.day + days_on_shipping_list > @news.day)
+  @news.post_report(@market, @cleared)
+  for index, edit vessel in arrivals {
+    vessel.passage = @news.send(next_ports[index], weather_delay(edit @rng))
   }
 
-  sailed
+  arrivals
+}
+
+// Returns the port that the ship will sail for.
+fn Harbor.do_business(edit self, edit vessel: Vessel) -> Port {
+  claim identical(@news, old @news)
+
+  match edit vessel.business {
+    :packet(round) => next_call(round, @news.place)
+    :rival(rival) => {
+      to = rival.trade(edit @market, @news, edit @rng)
+      if rival.cargo is some(cargo) {
+        @cleared.push(Clearance {
+          day: @news.day,
+          ship: vessel.name,
+          good: cargo.good,
+          lots: cargo.lots,
+          to,
+        })
+      }
+
+      to
+    }
+  }
 }
 
 fn next_call(round: [Port], here: Port) -> Port {

@@ -1,28 +1,115 @@
 // Shows the news that has reached the counting house.
 import unicode
-import ./atlas { Good, Port }
+import ./atlas { Good, Port, sailing_days }
 import ./calendar { date }
-import ./news { News }
+import ./news { Clearance, News, Quote, Report }
 
 pub fn price_table(news: News) -> Text {
-  var heading: List<Text> = ["Port", "Dated", "Days old"]
-  heading.extend(Good.all.map(good => "{good}"))
+  var heading: List<Text> = ["Port", "Sail", "Dated", "Age"]
+  heading.extend(Good.all.map(good => "{good} "))
 
   var rows: List<List<Text>> = [heading]
   for place in Port.all {
-    report = news.reports.get(place) else {
-      rows.push([place.title, "no word"])
-      continue
+    var row: List<Text> = [place.title, "{sailing_days(news.place, place)}"]
+    if news.reports.get(place) is some(report) {
+      row.extend([date(report.day), "{news.day - report.day}"])
+      row.extend(Good.all.map(good => "{report.price(good)}{mark(report, good)}"))
+    } else {
+      row.push("no word")
     }
 
-    var row: List<Text> = [place.title, date(report.day), "{news.day - report.day}"]
-    row.extend(Good.all.map(good => "{report.price(good)}"))
     rows.push(row)
   }
 
   var alignments = List.filled(heading.size, unicode.Align.right)
   alignments[0] = :left
-  unicode.format_table(rows, alignments).trim_end()
+  key = "Crowns a lot. Sail and age are in days. ! is a shortage, and ~ a glut."
+  unicode.format_table(rows, alignments) + key
+}
+
+fn mark(report: Report, good: Good) -> Text {
+  if report.shortage == good { "!" } else if report.is_glutted(good) { "~" } else { " " }
+}
+
+// Every shortage and glut that the latest reports tell of.
+pub fn rumors(news: News) -> Text {
+  var lines = List<Text>()
+  reports = news.reports.values().sorted_by(report => -report.day)
+  for report in reports {
+    if report.shortage is some(good) { lines.extend(shortage_lines(news, report, good)) }
+  }
+
+  for report in reports {
+    for good in Good.all.filter(it => report.is_glutted(it)) {
+      lines.push("Glut: {report.quote(good).text()}.")
+    }
+  }
+
+  if lines.is_empty() { "There's no word of any shortage or glut." } else { lines.join("\n") }
+}
+
+fn shortage_lines(news: News, report: Report, good: Good) -> List<Text> {
+  title = if good == :grain { "FAMINE" } else { "SHORTAGE" }
+  days = news.day - report.day
+  age = if days == 0 { "" } else { " The news is {days.with_noun("day")} old." }
+  var lines: List<Text> = ["{title}: {report.quote(good).text()}.{age}"]
+
+  rush = cargoes_bound_for(news, report, good)
+  if not rush.is_empty() {
+    lots = rush.sum(clearance => clearance.lots).with_noun("lot")
+    lines.push("  Known to have sailed for it: {rush.size.with_noun("ship")} with {lots}.")
+  }
+
+  lines
+}
+
+// The cargoes that are on a shipping list, and can't have landed by the date of the report.
+fn cargoes_bound_for(news: News, report: Report, good: Good) -> List<Clearance> {
+  var found = List<Clearance>()
+  for origin, list in news.reports {
+    found.extend(list.cleared.filter(it => {
+      it.to == report.place
+        and it.good == good
+        and it.day + sailing_days(origin, it.to) > report.day
+    }))
+  }
+
+  found
+}
+
+pub fn shipping_list(news: News, place: Port) -> Text {
+  report = news.reports.get(place) else return "There's no word from {place.title}."
+  var lines: List<Text> = ["Cargoes lately cleared from {place.title}, as of {date(report.day)}:"]
+  for it in report.cleared {
+    lines.push("  {date(it.day)}: {it.ship} for {it.to.title}, with {it.lots} {it.good}")
+  }
+
+  if report.cleared.is_empty() { lines.push("  None.") }
+  lines.join("\n")
+}
+
+// What a day's mail has changed about the shortages.
+pub data Headlines { lines: List<Text> = [], has_new_shortage: Bool = false }
+
+pub fn headlines(before: News, after: News) -> Headlines {
+  var found = Headlines {}
+  for place, report in after.reports {
+    was_short_of = before.reports.get(place)?.shortage
+    if was_short_of == report.shortage { continue }
+
+    if was_short_of is some(good) { found.lines.push(relief(report, good)) }
+    if report.shortage is some(good) {
+      found.lines.extend(shortage_lines(after, report, good))
+      found.has_new_shortage = true
+    }
+  }
+
+  found
+}
+
+fn relief(report: Report, good: Good) -> Text {
+  outcome = if report.is_glutted(good) { "has turned to a glut" } else { "is over" }
+  "The shortage {outcome}: {report.quote(good).text()}."
 }
 
 // Names the other ports of which there's later word than there was.
@@ -32,5 +119,6 @@ pub fn fresh_prices(before: News, after: News) -> Text {
   })
 
   if fresh.is_empty() { return "No fresh prices have come in." }
+  if fresh.size > 5 { return "Fresh prices from {fresh.size} ports." }
   "Fresh prices from {fresh.map(place => place.title).join(", ")}."
 }

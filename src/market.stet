@@ -9,7 +9,14 @@ pub type Prices = [Price; 6]  // One for each Good.
 // A run of lots that changed hands. There may be none, if the price was wrong.
 pub data Deal { good: Good, lots: Size, crowns: Int, price_before: Price, price_after: Price }
 
-pub type Market { pub readonly place: Port, pub readonly prices: Prices }
+// A shortage lasts until its days run out, or until cargoes bring the price back down.
+data Shortage { good: Good, days_left: Int }
+
+pub type Market {
+  pub readonly place: Port,
+  pub readonly prices: Prices,
+  shortage: Shortage? = none,
+}
 
 pub fn usual_price(place: Port, good: Good) -> Price {
   percent = if good == place.makes {
@@ -83,13 +90,41 @@ pub fn Market.buy(edit self, good: Good, wanted: Size, ceiling: Price, purse: In
   Deal { good, lots, crowns, price_before, price_after: price }
 }
 
-// Each price closes a little of the gap to its usual level, and wanders a little.
-pub fn Market.pass_day(edit self, edit rng: random.Rng) {
-  for good in Good.all {
-    price = @price(good)
-    hundredths = (usual_price(@place, good) - price) * 4 + price * rng.between(-2, 2)
+pub fn Market.short_of(self) -> Good? {
+  good = try @shortage?.good
+  if @price(good) > usual_price(@place, good) * 5 / 4 { good } else { none }
+}
 
-    // Rounding at random keeps a small gap from lasting forever. A price never falls to nothing.
-    @prices[Int(good)] = max(1, price + (hundredths + rng.below(100)).floor_div(100))
+fn shortage_price(place: Port, good: Good) -> Price {
+  usual_price(place, good) + good.worth * 3 / 2
+}
+
+pub fn Market.run_short(edit self, good: Good, days: Int) {
+  @shortage = Shortage { good, days_left: days }
+  @prices[Int(good)] = max(@price(good), shortage_price(@place, good))
+}
+
+pub fn Market.pass_day(edit self, edit rng: random.Rng) {
+  claim @place == old @place
+
+  if edit @shortage is some(shortage) {
+    shortage.days_left -= 1
+    if shortage.days_left <= 0 or @short_of() is none { @shortage = none }
+  } else if rng.below(110) == 0 {
+    // Famines are the commonest shortage. No port runs short of what it makes.
+    good = if rng.below(3) == 0 { Good.grain } else { Good.all[rng.below(Good.all.size)] }
+    if good != @place.makes { @run_short(good, rng.between(30, 50)) }
   }
+
+  for good in Good.all { @drift(good, edit rng) }
+}
+
+// A price closes a little of the gap to its level, and wanders a little.
+fn Market.drift(edit self, good: Good, edit rng: random.Rng) {
+  price = @price(good)
+  level = if @short_of() == good { shortage_price(@place, good) } else { usual_price(@place, good) }
+  hundredths = (level - price) * 5 + price * rng.between(-2, 2)
+
+  // Rounding at random keeps a small gap from lasting forever. A price never falls to nothing.
+  @prices[Int(good)] = max(1, price + (hundredths + rng.below(100)).floor_div(100))
 }

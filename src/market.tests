@@ -47,6 +47,30 @@ test "turning a cargo round on the same quay never pays" {
 
 test "a market that's left alone returns to its usual price" (seed: u32) {
   var market = grain_at(each(1, 900)), rng = random.new(seed)
-  for _ in 0..150 { market.pass_day(edit rng) }
+  for _ in 0..150 { market.drift(:grain, edit rng) }
   expect 125 <= market.price(:grain) <= 210  // Corvessa usually pays 165.
+}
+
+test "a famine holds the price up until its days run out" (seed: u32) {
+  var market = Market(:corvessa), rng = random.new(seed)
+  market.run_short(:grain, 30)
+  for _ in 0..29 { market.pass_day(edit rng) }
+  expect market.short_of() == :grain and market.price(:grain) > 250
+
+  market.pass_day(edit rng)
+  expect market.short_of() is none
+}
+
+test "enough grain ends a famine early" {
+  var market = Market(:corvessa), rng = random.new(1)
+  market.run_short(:grain, 30)
+  _ = market.sell(:grain, 20, 1)
+  market.pass_day(edit rng)
+  expect market.short_of() == :grain
+
+  _ = market.sell(:grain, 50, 1)
+  expect market.short_of() is none
+
+  for _ in 0..5 { market.pass_day(edit rng) }
+  expect market.short_of() is none
 }

@@ -1,12 +1,28 @@
 // What's known in a port, and the only way for it to get to another: a ship's passage.
 import ./atlas { Good, Port, sailing_days }
-import ./calendar { Day }
+import ./calendar { Day, date }
 import ./market { Market, Price, Prices }
 
-// A port's market as it closed on one day.
-pub data Report { place: Port, day: Day, prices: Prices }
+// A merchant's cargo, as the custom house saw it leave.
+pub data Clearance { day: Day, ship: Text, good: Good, lots: Size, to: Port }
+
+// A port's market as it closed on one day, and the cargoes that had lately left it.
+pub data Report { place: Port, day: Day, prices: Prices, shortage: Good?, cleared: List<Clearance> }
+
+pub fn Report.is_glutted(self, good: Good) -> Bool {
+  @price(good) <= market.usual_price(@place, good) * 2 / 3
+}
 
 pub fn Report.price(self, good: Good) -> Price { @prices[Int(good)] }
+
+// A price that's shown away from its report takes its place and date with it.
+pub data Quote { good: Good, price: Price, place: Port, day: Day }
+
+pub fn Report.quote(self, good: Good) -> Quote {
+  Quote { good, price: @price(good), place: @place, day: @day }
+}
+
+pub fn Quote.text(self) -> Text { "{@good} {@price} at {@place.title} on {date(@day)}" }
 
 // The latest word from each port that has reached `place` by `day`.
 pub type News {
@@ -25,6 +41,7 @@ pub type Passage { mail: News, pub readonly to: Port, pub readonly due: Day }
   claim @due >= @mail.day + sailing_days(@mail.place, @to)
 
 pub fn Passage.from(self) -> Port { @mail.place }
+pub fn Passage.sailed_on(self) -> Day { @mail.day }
 
 pub fn News.new(place: Port) -> News { News { place, day: 0 } }
 
@@ -34,7 +51,7 @@ pub fn News.pass_day(edit self) {
   @day += 1
 }
 
-pub fn News.post_report(edit self, market: Market) {
+pub fn News.post_report(edit self, market: Market, cleared: [Clearance]) {
   require market.place == @place
 
   claim @place == old @place and @day == old @day
@@ -43,7 +60,13 @@ pub fn News.post_report(edit self, market: Market) {
     other == @place or @reports.get(other) == (old @reports).get(other)
   }
 
-  @reports[@place] = Report { place: @place, day: @day, prices: market.prices }
+  @reports[@place] = Report {
+    place: @place,
+    day: @day,
+    prices: market.prices,
+    shortage: market.short_of(),
+    cleared: copy cleared,
+  }
 }
 
 pub fn News.send(self, to: Port, delay: Size) -> Passage {

@@ -2,7 +2,7 @@
 fn news_on(place: Port, day: Day) -> News {
   var news = News(place)
   for _ in 0..day { news.pass_day() }
-  news.post_report(Market(place))
+  news.post_report(Market(place), [])
   news
 }
 
@@ -26,7 +26,7 @@ test "what happens after a ship has sailed isn't in its mail" {
   var fennick = news_on(:fennick, 1), aldermouth = news_on(:aldermouth, 4)
   passage = fennick.send(:aldermouth, 0)
   fennick.pass_day()
-  fennick.post_report(Market(:fennick))
+  fennick.post_report(Market(:fennick), [])
 
   aldermouth.receive(passage)
   expect passage.due == 4 and aldermouth.reports[:fennick].day == 1

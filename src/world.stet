@@ -3,6 +3,7 @@ import ./atlas { Port, home }
 import ./calendar { Day }
 import ./harbor { Business, Harbor, Vessel }
 import ./news { News }
+import ./rivals { Rival }
 
 // Every round takes in the home port, and between them they call everywhere.
 const packet_rounds: List<(Text, List<Port>)> = [
@@ -10,6 +11,13 @@ const packet_rounds: List<(Text, List<Port>)> = [
   ("Mercury", [:aldermouth, :fennick, :lantry, :gullhallow]),
   ("Swallow", [:aldermouth, :kestrand, :hespera, :corvessa]),
   ("Tidings", [:aldermouth, :dunmarrow, :jorrow, :ilvane]),
+  ("Herald", [:aldermouth, :corvessa, :fennick, :brinewick]),
+]
+
+const rival_ships: List<Text> = [
+  "Gannet", "Prudence", "Black Swan", "Good Intent", "Magpie", "Two Sisters", "Avarice", "Halcyon",
+  "Fair Wind", "Cormorant", "Merry Widow", "Speedwell", "Jackdaw", "Patience", "Red Herring",
+  "Last Penny", "Albatross", "Thrift", "Second Chance", "Osprey",
 ]
 
 pub type World { pub readonly today: Day, harbors: Map<Port, Harbor>, at_sea: List<Vessel> }
@@ -26,6 +34,10 @@ pub fn World.new(seed: Int) -> World {
   var world = World { today: 0, harbors, at_sea: [] }
   for index, (name, round) in packet_rounds {
     world.fit_out("the packet {name}", :packet(round), round[index % round.size])
+  }
+
+  for index, name in rival_ships {
+    world.fit_out("the {name}", :rival(Rival {}), Port.all[index % Port.all.size])
   }
 
   world

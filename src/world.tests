@@ -19,3 +19,58 @@ test "with no ships, no port ever hears of another" {
   for _ in 0..100 { _ = world.pass_day() }
   for place, harbor in world.harbors { expect harbor.news.reports.keys() == [place] }
 }
+
+test "the rush of merchants turns most shortages into gluts within six weeks" {
+  var world = World(each(0..3)), reports = List<news.Report>()
+  while world.today < 300 {
+    _ = world.pass_day()
+    for place, harbor in world.harbors { reports.push(harbor.news.reports[place]) }
+  }
+
+  var shortages = 0, gluts = 0
+  for place in Port.all {
+    days = reports.filter(report => report.place == place)
+    for at in 1..days.size - 42 {
+      good = days[at].shortage else continue
+      if days[at - 1].shortage == good { continue }
+
+      shortages += 1
+      if days[at..at + 42].any(report => report.is_glutted(good)) { gluts += 1 }
+    }
+  }
+
+  expect shortages >= 10 and gluts * 2 > shortages
+}
+
+// Plays out two worlds that differ only in one port. Another port may differ between them only once
+// a ship has come to it, in either world, from a port that already did.
+test "what happens in a port changes nothing elsewhere until a ship brings word" (
+  seed: u16,
+  source: Port,
+) {
+  var first = world_on(20, seed), altered = Harbor(source, Int(seed) + 1)
+  for _ in 0..20 { _ = altered.run_day([]) }
+  var second = copy first
+  second.harbors[source] = altered
+
+  var told_on = Map.of_pairs([(source, first.today + 1)])
+  for _ in 0..50 {
+    for vessel in first.at_sea + second.at_sea {
+      passage = vessel.passage
+      knows = told_on.get(passage.from()) is some(day) and day <= passage.sailed_on()
+      if knows and passage.due == first.today + 1 {
+        _ = told_on.get_or_insert(passage.to, passage.due)
+      }
+    }
+
+    _ = first.pass_day()
+    _ = second.pass_day()
+    for place in Port.all {
+      if not told_on.has(place) {
+        expect first.harbors[place].news == second.harbors[place].news
+      }
+    }
+  }
+
+  expect first.home_news() != second.home_news()
+}
