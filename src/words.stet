@@ -1,5 +1,5 @@
 // Reads the names and numbers in what the player types.
-import ./atlas { Port }
+import ./atlas { Good, Port }
 
 // Something that the player asked for and can't have. It leaves the game as it was.
 pub data Mistake { message: Text }
@@ -23,6 +23,8 @@ pub fn read_port(word: Str) -> Port {
   pick(word, "a port", Port.all, it => it.name)
 }
 
+pub fn read_good(word: Str) -> Good { pick(word, "a good", Good.all, it => it.name) }
+
 pub fn read_number(word: Str, least: Int) -> Int {
   number = word.replace(",", "").to_int()
   if number is some(valid) and valid >= least { return valid }
@@ -34,6 +36,4 @@ expect read_number(each("0", "-1", "x", "99999999999999999999"), 1) fails Mistak
 expect read_port("home") == :aldermouth and read_port("h") == :hespera
 expect read_port("atlantis") fails Mistake { .. }
 
-expect pick("w", "a good", atlas.Good.all, good => good.name) fails Mistake {
-  message: "Do you mean wool or wine?",
-}
+expect read_good("w") fails Mistake { message: "Do you mean wool or wine?" }
