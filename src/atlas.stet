@@ -28,6 +28,13 @@ pub table Port | title: Str   | x: Int | y: Int | makes: Good | wants: Good | al
 
 pub const home = Port.aldermouth
 
+// The player's ships. `hold` is in lots, and `wages` in crowns for each day of a voyage.
+pub table Ship | title: Str | captain: Str    | hold: Int | wages: Int {
+  marigold     | "Marigold" | "Captain Oake"  | 50        | 36
+  petrel       | "Petrel"   | "Captain Thole" | 40        | 26
+  wren         | "Wren"     | "Captain Sable" | 30        | 18
+}
+
 // The fastest that any ship, and so any news, can get from one port to another.
 pub fn sailing_days(from: Port, to: Port) -> Int {
   claim result >= 0 and (result == 0) == (from == to)

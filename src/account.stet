@@ -1,0 +1,88 @@
+// A captain's account of one voyage. Its cash and cargo change only by an entry.
+import ./atlas { Good, Port, Ship }
+import ./calendar { Day }
+import ./market { Deal }
+import ./news { Quote }
+import ./orders { Side }
+
+pub type Cargo = [Size; 6]  // Lots of each Good.
+
+// A point in the instructions. `fallback` counts the fallback ports that its line has come to.
+pub data Step { line: Size, fallback: Size }
+
+// Why a trade went no further.
+pub type Stop = finished | price | purse | hold
+
+pub type Deed = traded(side: Side, deal: Deal, stop: Stop) | sailed | chose(weighed: List<Quote>)
+
+// `next` is where the ship was bound afterward, which is `place` if it stayed.
+pub data Entry { step: Step, day: Day, place: Port, deed: Deed, next: Port }
+
+pub fn Entry.crowns(self, side: Side) -> Int {
+  if @deed is :traded(done, deal, _) and done == side { deal.crowns } else { 0 }
+}
+
+pub fn Entry.lots(self, side: Side, good: Good) -> Int {
+  if @deed is :traded(done, deal, _) and done == side and deal.good == good { deal.lots } else { 0 }
+}
+
+pub type Account {
+  pub readonly ship: Ship,
+  pub readonly cash_out: Int,
+  pub readonly cargo_out: Cargo,
+  pub readonly entries: List<Entry>,
+  pub readonly cash: Int,
+  pub readonly cargo: Cargo,
+}
+  // Cash and cargo reconcile exactly.
+  claim @cash
+    == @cash_out + @entries.sum(it => it.crowns(:sell)) - @entries.sum(it => it.crowns(:buy))
+  claim every good: Good {
+    @cargo[Int(good)]
+      == @cargo_out[Int(good)]
+        + @entries.sum(it => it.lots(:buy, good))
+        - @entries.sum(it => it.lots(:sell, good))
+  }
+
+  // A captain never spends money that he hasn't got, or loads more than the ship can hold.
+  claim @cash >= 0 and lots_in(@cargo) <= @ship.hold
+
+pub fn lots_in(cargo: Cargo) -> Int {
+  cargo[0] + cargo[1] + cargo[2] + cargo[3] + cargo[4] + cargo[5]
+}
+
+pub fn Account.new(ship: Ship, cash: Size, cargo: Cargo) -> Account {
+  require lots_in(cargo) <= ship.hold
+
+  Account { ship, cash_out: cash, cargo_out: cargo, entries: [], cash, cargo }
+}
+
+pub fn Account.aboard(self, good: Good) -> Size { @cargo[Int(good)] }
+pub fn Account.room(self) -> Size { @ship.hold - lots_in(@cargo) }
+pub fn Account.crowns(self, side: Side) -> Int { @entries.sum(it => it.crowns(side)) }
+pub fn Account.lots(self, side: Side, good: Good) -> Int { @entries.sum(it => it.lots(side, good)) }
+
+pub fn Account.enter(edit self, take entry: Entry) {
+  proved require match entry.deed {
+    :traded(:buy, deal, _) => deal.crowns <= @cash and deal.lots <= @room()
+    :traded(:sell, deal, _) => deal.crowns >= 0 and deal.lots <= @aboard(deal.good)
+    :sailed | :chose(_) => true
+  }
+
+  claim @entries == old @entries + [old entry]
+  claim @ship == old @ship and @cash_out == old @cash_out and @cargo_out == old @cargo_out
+
+  match entry.deed {
+    :traded(:buy, deal, _) => {
+      @cash -= deal.crowns
+      @cargo[Int(deal.good)] += deal.lots
+    }
+    :traded(:sell, deal, _) => {
+      @cash += deal.crowns
+      @cargo[Int(deal.good)] -= deal.lots
+    }
+    :sailed | :chose(_) => {}
+  }
+
+  @entries.push(entry)
+}
