@@ -1,0 +1,235 @@
+// A captain carrying out his instructions. He sees only the market that he's in, and its news.
+import ./account { Account, Cargo, Deed, Entry, Step, Stop }
+import ./atlas { Port, Ship, home, sailing_days }
+import ./calendar { Day }
+import ./market { Deal, Market, Price, next_ask, next_bid }
+import ./news { News, Quote }
+import ./orders { Choice, Instruction, Side, Trade }
+
+const first_step = Step { line: 0, fallback: 0 }
+
+pub type Voyage {
+  pub readonly orders: List<Instruction>,  // The last is always to sail home.
+  pub readonly account: Account,
+  pub readonly bound_for: Port = home,
+  step: Step = first_step,
+  lots_traded: Size = 0,  // So far, under the current line.
+}
+  claim @orders.last() == :sail(home) and is_step_in(@orders, @step)
+
+  // Each entry in the account does what its line of the instructions says.
+  claim every entry in @account.entries {
+    entry.step.line < @orders.size and obeys(@orders[entry.step.line], entry)
+  }
+
+  // The entries start at the first line, and each takes up where the one before it left off.
+  claim every at, entry in @account.entries {
+    (entry.step, entry.place) == position_after(@orders, @account.entries, at)
+  }
+
+  claim (@step, @bound_for) == position_after(@orders, @account.entries, @account.entries.size)
+
+pub fn Voyage.new(ship: Ship, instructions: [Instruction], purse: Size, cargo: Cargo) -> Voyage {
+  require account.lots_in(cargo) <= ship.hold
+
+  claim result.orders == instructions + [:sail(home)] and result.account.entries.is_empty()
+  claim result.account.ship == ship and result.account.cash_out == purse
+  claim result.account.cargo_out == cargo
+
+  var orders = copy instructions
+  orders.push(:sail(home))
+  Voyage { orders, account: Account(ship, purse, cargo) }
+}
+
+// Follows the instructions until they take the ship to sea, and returns the port that it sails for.
+// Returns none when the voyage is over.
+pub fn Voyage.call_at(edit self, edit market: Market, news: News) -> Port? {
+  require market.place == @bound_for and news.place == @bound_for
+
+  claim market.place == old market.place and @orders == old @orders
+  claim if result is some(to) { to == @bound_for and to != market.place }
+
+  // A voyage only ends at home, once every line has been carried out.
+  claim if result is none { @step.line == @orders.size and market.place == home }
+
+  while @step.line < @orders.size {
+    @follow_line(edit market, news)
+    if @bound_for != market.place { return @bound_for }
+  }
+
+  none
+}
+
+fn Voyage.follow_line(edit self, edit market: Market, news: News) {
+  proved require @step.line < @orders.size
+    and market.place == @bound_for
+    and news.place == @bound_for
+
+  claim market.place == old market.place and @orders == old @orders
+
+  here = market.place
+  var deed = Deed.sailed, next = here, next_step = Step { line: @step.line + 1, fallback: 0 }
+  var lots_traded: Size = 0
+  match @orders[@step.line] {
+    :sail(to) => next = to
+    :choose(choice) => {
+      weighed = known_prices(choice, market, news)
+      deed = :chose(weighed)
+      next = best_port(choice, weighed)
+    }
+    :trade(trade) => {
+      limit = if @step.fallback == 0 {
+        trade.limit
+      } else {
+        trade.fallbacks[@step.fallback - 1].limit
+      }
+
+      lots_left = trade.lots.map(lots => lots - @lots_traded)
+      (deal, stop) = match trade.side {
+        :buy => buy(edit market, @account, trade.good, lots_left, limit)
+        :sell => sell(edit market, @account, trade.good, lots_left, limit)
+      }
+
+      deed = :traded(trade.side, deal, stop)
+      if stop == :price and trade.fallbacks.get(@step.fallback) is some(fallback) {
+        next = fallback.to
+        next_step = Step { line: @step.line, fallback: @step.fallback + 1 }
+        lots_traded = @lots_traded + deal.lots
+      }
+    }
+  }
+
+  @account.enter(Entry { step: @step, day: news.day, place: here, deed, next })
+  (@step, @bound_for, @lots_traded) = (next_step, next, lots_traded)
+}
+
+fn sell(
+  edit market: Market,
+  account: Account,
+  good: atlas.Good,
+  lots: Int?,
+  floor: Price?,
+) -> (Deal, Stop) {
+  offered = Size(min(account.aboard(good), lots else account.aboard(good)))
+  deal = market.sell(good, offered, floor else 1)
+  (deal, if deal.lots == offered { :finished } else { :price })
+}
+
+fn buy(
+  edit market: Market,
+  account: Account,
+  good: atlas.Good,
+  lots: Int?,
+  limit: Price?,
+) -> (Deal, Stop) {
+  wanted = lots else account.room()
+  ceiling = limit else Int.max_value()
+  deal = market.buy(good, Size(min(wanted, account.room())), ceiling, account.cash)
+  stop: Stop = if deal.lots == wanted {
+    :finished
+  } else if deal.lots == account.room() {
+    :hold
+  } else if account.cash - deal.crowns < min(next_ask(deal.price_after), ceiling) {
+    :purse  // There's no sense in trying a fallback port with an empty purse.
+  } else {
+    :price
+  }
+
+  (deal, stop)
+}
+
+// The port that he's in he can see for himself. Of the others he has only what ships have brought.
+fn known_prices(choice: Choice, market: Market, news: News) -> List<Quote> {
+  proved require market.place == news.place
+
+  claim every quote in result {
+    choice.ports.has(quote.place) and has_arrived(quote, news.place, news.day)
+  }
+
+  var quotes = List<Quote>()
+  for place in choice.ports {
+    if place == market.place {
+      quotes.push(Quote {
+        good: choice.good,
+        price: market.price(choice.good),
+        place,
+        day: news.day,
+      })
+    } else if news.reports.get(place) is some(report) {
+      quotes.push(report.quote(choice.good))
+    }
+  }
+
+  quotes
+}
+
+// A tie goes to the port that's named first, and so does a choice with no news to go by.
+fn best_port(choice: Choice, quotes: [Quote]) -> Port {
+  best = quotes.min_by(quote => if choice.side == :buy { Int(quote.price) } else { -quote.price })
+  best?.place else choice.ports[0]
+}
+
+// The rest of this file says, for the claims above, what it means to follow instructions.
+
+spec fn is_step_in(orders: [Instruction], step: Step) -> Bool {
+  if step.line >= orders.size { return step.line == orders.size and step.fallback == 0 }
+  if orders[step.line] is :trade(trade) {
+    step.fallback <= trade.fallbacks.size
+  } else {
+    step.fallback == 0
+  }
+}
+
+// The step that's next, and the port that it's taken in, after the first `count` entries.
+spec fn position_after(orders: [Instruction], entries: [Entry], count: Int) -> (Step, Port) {
+  entry = entries.get(count - 1) else return (first_step, home)
+  if orders.get(entry.step.line) is some(:trade(trade)) and falls_back(trade, entry) {
+    (Step { line: entry.step.line, fallback: entry.step.fallback + 1 }, entry.next)
+  } else {
+    (Step { line: entry.step.line + 1, fallback: 0 }, entry.next)
+  }
+}
+
+spec fn falls_back(trade: Trade, entry: Entry) -> Bool {
+  entry.deed is :traded(_, _, :price) and entry.step.fallback < trade.fallbacks.size
+}
+
+spec fn obeys(instruction: Instruction, entry: Entry) -> Bool {
+  match (instruction, entry.deed) {
+    (:sail(to), :sailed) => entry.next == to
+    (:choose(choice), :chose(weighed)) => {
+      choice.ports.has(entry.next)
+        and every quote in weighed { has_arrived(quote, entry.place, entry.day) }
+    }
+    (:trade(trade), :traded(side, deal, stop)) => {
+      at = entry.step.fallback
+      if side != trade.side or deal.good != trade.good or at > trade.fallbacks.size { return false }
+
+      limit = if at == 0 { trade.limit } else { trade.fallbacks[at - 1].limit }
+      next = if falls_back(trade, entry) { trade.fallbacks[at].to } else { entry.place }
+      entry.next == next and keeps_limit(side, deal, stop, limit)
+    }
+    else => false
+  }
+}
+
+// No lot is traded beyond the limit, and the limit is only blamed if the next lot would have been.
+spec fn keeps_limit(side: Side, deal: Deal, stop: Stop, limit: Price?) -> Bool {
+  price = limit else return true
+  match side {
+    :buy => {
+      (deal.lots == 0 or deal.price_after <= price)
+        and deal.crowns <= deal.lots * price
+        and (stop != :price or next_ask(deal.price_after) > price)
+    }
+    :sell => {
+      (deal.lots == 0 or deal.price_after >= price)
+        and deal.crowns >= deal.lots * price
+        and (stop != :price or next_bid(deal.price_after) < price)
+    }
+  }
+}
+
+spec fn has_arrived(quote: Quote, place: Port, day: Day) -> Bool {
+  quote.day + sailing_days(quote.place, place) <= day
+}

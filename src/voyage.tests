@@ -1,0 +1,99 @@
+import ./atlas { Good }
+
+const empty: Cargo = [0; 6]
+const thirty_grain: Cargo = [30, 0, 0, 0, 0, 0]
+
+// Sails a whole voyage among markets that start at their usual prices, with no news of any.
+fn sail(instructions: [Instruction], purse: Size, cargo: Cargo) -> Account {
+  var voyage = Voyage(:petrel, instructions, purse, cargo)
+  var markets = Map.of(Port.all, place => (place, Market(place))), here = home
+  while voyage.call_at(edit markets[here], News(here)) is some(next) { here = next }
+  voyage.account
+}
+
+fn story(instructions: Str, purse: Size = 0, cargo: Cargo = empty) -> Text {
+  entries = sail(orders.parse_all(instructions), purse, cargo).entries
+  entries
+    .map(entry => match entry.deed {
+      :traded(side, deal, stop) => "{entry.place}: {side} {deal.lots} ({stop})"
+      :sailed | :chose(_) => "to {entry.next}"
+    })
+    .join(", ")
+}
+
+// Grain is usually 60 at Fennick, 110 at Aldermouth and Brinewick, and 165 at Corvessa and
+// Dunmarrow.
+test "a captain takes his instructions in order, and then comes home" {
+  expect story("sail fen; buy grain; sail cor; sell grain", purse: 9000)
+    == "to fennick, fennick: buy 40 (finished), to corvessa, corvessa: sell 40 (finished), "
+      + "to aldermouth"
+}
+
+test "what the limit holds back goes on to each fallback in turn" {
+  expect story("sell grain min 200 else cor min 155 else dun min 1 else jor", cargo: thirty_grain)
+    == "aldermouth: sell 0 (price), corvessa: sell 5 (price), dunmarrow: sell 25 (finished), "
+      + "to aldermouth"
+}
+
+test "a number of lots is shared between a port and its fallbacks" {
+  expect story("buy 12 grain max 115 else fen", purse: 9000)
+    == "aldermouth: buy 5 (price), fennick: buy 7 (finished), to aldermouth"
+}
+
+test "the next line is taken wherever the last one left the ship" {
+  expect story("sell grain min 900 else bri; buy 1 salt", purse: 900, cargo: thirty_grain)
+    == "aldermouth: sell 0 (price), brinewick: sell 0 (price), brinewick: buy 1 (finished), "
+      + "to aldermouth"
+}
+
+test "a full hold or an empty purse is no reason to try a fallback" {
+  expect story("buy 99 salt max 200 else bri", purse: 9000, cargo: thirty_grain)
+    == "aldermouth: buy 10 (hold), to aldermouth"
+  expect story("buy salt else bri", purse: 200) == "aldermouth: buy 2 (purse), to aldermouth"
+  expect story("buy salt max 50 else bri") == "aldermouth: buy 0 (purse), to aldermouth"
+  expect story("sell salt else bri") == "aldermouth: sell 0 (finished), to aldermouth"
+}
+
+fn destination(instruction: Str, news: News) -> Port? {
+  var voyage = Voyage(:wren, orders.parse_all(instruction), 0, empty), market = Market(home)
+  voyage.call_at(edit market, news)
+}
+
+fn News.hear_from(edit self, market: Market) {
+  var source = News(market.place)
+  source.post_report(market, [])
+  passage = source.send(@place, 0)
+  while @day < passage.due { @pass_day() }
+  @receive(passage)
+}
+
+test "a captain chooses by the news that has reached him" {
+  var news = News(home), famine = Market(:jorrow)
+  famine.run_short(:grain, 30)
+  choice = "sail fen or cor or dun or jor to sell grain"
+  expect destination(choice, news) == :fennick
+
+  for place in [Port.dunmarrow, :corvessa, :fennick] { news.hear_from(Market(place)) }
+  expect destination(choice, news) == :corvessa
+  expect destination("sail cor or fen to buy grain", news) == :fennick
+  expect destination("sail fen or home to sell grain", news) is none
+
+  news.hear_from(famine)
+  expect destination(choice, news) == :jorrow
+}
+
+test "no line trades more lots than it names" (instructions: List<Instruction>, purse: u16) {
+  entries = sail(instructions, purse, thirty_grain).entries
+  for line, instruction in instructions {
+    under_line = entries.filter(entry => entry.step.line == line)
+    expect not under_line.is_empty()
+    if instruction is :trade(trade) and trade.lots is some(lots) {
+      expect under_line.sum(entry => entry.lots(trade.side, trade.good)) <= lots
+    }
+  }
+}
+
+test "an order for more lots than any ship could hold just fills the hold" {
+  expect story("buy 72057594037927937 salt", purse: 9000)
+    == "aldermouth: buy 40 (hold), to aldermouth"
+}
