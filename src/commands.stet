@@ -1,24 +1,29 @@
 // Turns a line that the player typed into a command.
 import unicode
-import ./atlas { Port }
-import ./words { Mistake, read_number, read_port }
+import ./atlas { Port, Ship }
+import ./orders { Instruction }
+import ./words { Mistake, read_number, read_port, read_ship }
 
 pub type Command =
   | prices
   | news
   | shipping(Port)
   | chart(from: Port)
+  | order(Ship, List<Instruction>)
+  | strike(Ship, line: Int?)
   | wait(days: Int?)
   | help
   | quit
 
-table Verb | usage: Str     | purpose: Str {
-  prices   | "prices"       | "the latest prices that have reached you from each port"
-  news     | "news [PORT]"  | "shortages and gluts, or the cargoes that have left a port"
-  chart    | "chart [PORT]" | "the ports, their trades, and the days' sail to each"
-  wait     | "wait [DAYS]"  | "let the days go by, until something happens"
-  help     | "help"         | "this list"
-  quit     | "quit"         | "walk away"
+table Verb | usage: Str           | purpose: Str {
+  prices   | "prices"             | "the latest prices that have reached you from each port"
+  news     | "news [PORT]"        | "shortages and gluts, or the cargoes that have left a port"
+  chart    | "chart [PORT]"       | "the ports, their trades, and the days' sail to each"
+  order    | "order SHIP [TEXT]"  | "add to a captain's instructions, or read them over"
+  strike   | "strike SHIP [LINE]" | "strike out one line of them, or all"
+  wait     | "wait [DAYS]"        | "let the days go by, until something happens"
+  help     | "help"               | "this list"
+  quit     | "quit"               | "walk away"
 }
 
 pub fn parse(line: Str) -> Command {
@@ -33,6 +38,9 @@ pub fn parse(line: Str) -> Command {
     (:news, [place]) => :shipping(read_port(place))
     (:chart, []) => :chart(atlas.home)
     (:chart, [place]) => :chart(read_port(place))
+    (:order, [ship, ..]) => :order(read_ship(ship), orders.parse_all(typed[2..].join(" ")))
+    (:strike, [ship]) => :strike(read_ship(ship), none)
+    (:strike, [ship, number]) => :strike(read_ship(ship), read_number(number, 1))
     (:wait, []) => :wait(none)
     (:wait, [days]) => :wait(read_number(days, 1))
     (:help, []) => :help

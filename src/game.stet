@@ -1,5 +1,7 @@
 // Answers the player's lines. It uses no input or output of its own.
 import ./atlas
+import ./books
+import ./house { House }
 import ./calendar { Day, date }
 import ./letters
 import ./world { Arrival, World }
@@ -7,12 +9,12 @@ import ./chart
 import ./commands { Command }
 import ./words { Mistake }
 
-pub type Game { world: World, pub readonly is_over: Bool = false }
+pub type Game { world: World, house: House, pub readonly is_over: Bool = false }
 
 pub fn Game.new(seed: Int) -> Game {
   var world = World(seed)
   while world.today < calendar.opening_day { _ = world.pass_day() }
-  Game { world }
+  Game { world, house: House() }
 }
 
 pub fn Game.prompt(self) -> Text { "-- {atlas.home.title}, {date(@world.today)} --" }
@@ -26,6 +28,14 @@ fn Game.obey(edit self, command: Command) -> Text {
     :prices => letters.price_table(@world.home_news())
     :news => letters.rumors(@world.home_news())
     :shipping(place) => letters.shipping_list(@world.home_news(), place)
+    :order(ship, instructions) => {
+      @house.write(ship, instructions)
+      books.draft(@house, ship)
+    }
+    :strike(ship, line) => {
+      @house.strike(ship, line)
+      books.draft(@house, ship)
+    }
     :wait(days) => @wait(days)
     :chart(from) => "{chart.map()}\n\n{chart.trades(from)}"
     :help => commands.help()

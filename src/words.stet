@@ -1,5 +1,5 @@
 // Reads the names and numbers in what the player types.
-import ./atlas { Good, Port }
+import ./atlas { Good, Port, Ship }
 
 // Something that the player asked for and can't have. It leaves the game as it was.
 pub data Mistake { message: Text }
@@ -22,6 +22,8 @@ pub fn read_port(word: Str) -> Port {
   if word == "home" { return atlas.home }
   pick(word, "a port", Port.all, it => it.name)
 }
+
+pub fn read_ship(word: Str) -> Ship { pick(word, "one of your ships", Ship.all, it => it.name) }
 
 pub fn read_good(word: Str) -> Good { pick(word, "a good", Good.all, it => it.name) }
 
