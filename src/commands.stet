@@ -11,6 +11,8 @@ pub type Command =
   | chart(from: Port)
   | order(Ship, List<Instruction>)
   | strike(Ship, line: Int?)
+  | send(Ship, purse: Int)
+  | account(Ship)
   | wait(days: Int?)
   | help
   | quit
@@ -21,6 +23,8 @@ table Verb | usage: Str           | purpose: Str {
   chart    | "chart [PORT]"       | "the ports, their trades, and the days' sail to each"
   order    | "order SHIP [TEXT]"  | "add to a captain's instructions, or read them over"
   strike   | "strike SHIP [LINE]" | "strike out one line of them, or all"
+  send     | "send SHIP CROWNS"   | "send her off, with a purse to buy cargo from"
+  account  | "account SHIP"       | "the account of her last voyage"
   wait     | "wait [DAYS]"        | "let the days go by, until something happens"
   help     | "help"               | "this list"
   quit     | "quit"               | "walk away"
@@ -41,6 +45,8 @@ pub fn parse(line: Str) -> Command {
     (:order, [ship, ..]) => :order(read_ship(ship), orders.parse_all(typed[2..].join(" ")))
     (:strike, [ship]) => :strike(read_ship(ship), none)
     (:strike, [ship, number]) => :strike(read_ship(ship), read_number(number, 1))
+    (:send, [ship, purse]) => :send(read_ship(ship), read_number(purse, 0))
+    (:account, [ship]) => :account(read_ship(ship))
     (:wait, []) => :wait(none)
     (:wait, [days]) => :wait(read_number(days, 1))
     (:help, []) => :help

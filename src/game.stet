@@ -1,13 +1,14 @@
 // Answers the player's lines. It uses no input or output of its own.
-import ./atlas
+import ./atlas { Ship }
 import ./books
-import ./house { House }
 import ./calendar { Day, date }
-import ./letters
-import ./world { Arrival, World }
 import ./chart
 import ./commands { Command }
+import ./house { House }
+import ./letters
+import ./logbook
 import ./words { Mistake }
+import ./world { Arrival, World }
 
 pub type Game { world: World, house: House, pub readonly is_over: Bool = false }
 
@@ -17,7 +18,9 @@ pub fn Game.new(seed: Int) -> Game {
   Game { world, house: House() }
 }
 
-pub fn Game.prompt(self) -> Text { "-- {atlas.home.title}, {date(@world.today)} --" }
+pub fn Game.prompt(self) -> Text {
+  "-- {atlas.home.title}, {date(@world.today)}. Strongbox: {@house.cash.with_commas()} crowns. --"
+}
 
 pub fn Game.respond(edit self, line: Str) -> Text {
   @obey(commands.parse(line)) catch Mistake(mistake) { mistake.message }
@@ -36,6 +39,8 @@ fn Game.obey(edit self, command: Command) -> Text {
       @house.strike(ship, line)
       books.draft(@house, ship)
     }
+    :send(ship, purse) => @send(ship, purse)
+    :account(ship) => logbook.settlement(@house.last_voyage(ship))
     :wait(days) => @wait(days)
     :chart(from) => "{chart.map()}\n\n{chart.trades(from)}"
     :help => commands.help()
@@ -46,27 +51,50 @@ fn Game.obey(edit self, command: Command) -> Text {
   }
 }
 
-// With no number of days, this stops at word of a new shortage.
+fn Game.send(edit self, ship: Ship, purse: Int) -> Text {
+  @world.launch(@house.send(ship, purse, @world.today))
+  "{ship.captain} takes your instructions and {purse.with_noun("crown")}, and begins in the morning."
+}
+
+// This stops when a ship comes home, and with no number of days, at word of a new shortage too.
 fn Game.wait(edit self, days: Int?) -> Text {
   before = copy @world.home_news()
   var lines = List<Text>()
   while @world.today - before.day != days {
-    yesterday = copy @world.home_news()
-    arrivals = @world.pass_day()
-    headlines = letters.headlines(yesterday, @world.home_news())
-    if not headlines.lines.is_empty() {
-      lines.push(day_heading(@world.today, arrivals))
-      lines.extend(headlines.lines.map(line => "  {line}"))
-    }
-
-    if days is none and headlines.has_new_shortage { break }
+    events = @pass_day(edit lines)
+    if events.has_homecoming or (days is none and events.has_new_shortage) { break }
   }
 
   lines.push(letters.fresh_prices(before, @world.home_news()))
   lines.join("\n")
 }
 
+data Events { has_homecoming: Bool, has_new_shortage: Bool }
+
+// Adds to `lines` whatever is worth telling of the day.
+fn Game.pass_day(edit self, edit lines: List<Text>) -> Events {
+  yesterday = copy @world.home_news()
+  seen = @world.pass_day()
+  headlines = letters.headlines(yesterday, @world.home_news())
+
+  var told = copy headlines.lines
+  for account in seen.accounts {
+    told.push(logbook.settlement(@house.settle(account, @world.today)))
+  }
+
+  if not told.is_empty() {
+    lines.push(day_heading(@world.today, seen.arrivals))
+    lines.extend(told)
+    lines.push("")
+  }
+
+  Events {
+    has_homecoming: not seen.accounts.is_empty(),
+    has_new_shortage: headlines.has_new_shortage,
+  }
+}
+
 fn day_heading(day: Day, arrivals: [Arrival]) -> Text {
-  if arrivals.is_empty() { return "{date(day)}." }
-  "{date(day)}. Arrived: {arrivals.map(ship => "{ship.name} from {ship.from.title}").join(", ")}."
+  if arrivals.is_empty() { return "== {date(day)}." }
+  "== {date(day)}. Arrived: {arrivals.map(ship => "{ship.name} from {ship.from.title}").join(", ")}."
 }

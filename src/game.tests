@@ -1,3 +1,5 @@
+import ./orders
+
 // Types each line, and returns the answer to the last.
 fn Game.play(edit self, lines: [Str]) -> Text {
   var answer = ""
@@ -27,4 +29,93 @@ test "instructions are added a line or several at a time, and can be struck out"
 test "a line with one bad instruction adds none" {
   var game = Game(1)
   expect game.play(["order wren buy wool; sail atlantis", "order wren"]).starts_with("Nothing is")
+}
+
+test "a ship can't be sent without instructions, with more than there is, or twice" {
+  var game = Game(1)
+  expect game.respond("send wren 10").contains("won't sail without instructions")
+  expect game.play(["order wren sail fen", "send wren 9001"]).contains("only 9,000 crowns")
+  expect game.respond("send wren 9000").contains("begins in the morning")
+  expect game.play(["order wren sail fen", "send wren 0"]) == "The Wren is already away."
+  expect game.house.cash == 0
+}
+
+test "unsold cargo stays aboard for the next voyage" {
+  var game = Game(1)
+  _ = game.play(["order wren buy 7 salt", "send wren 2000", "wait", "order wren sell salt"])
+  expect game.play(["send wren 0", "wait"]).contains("Sold 7 salt")
+  expect game.house.berth(:wren).cargo == [0; 6]
+}
+
+test "ships that trade on the same day get the prices that the last one left" {
+  var game = Game(1)
+  for ship in Ship.all {
+    _ = game.play(["order {ship} buy 10 salt", "send {ship} 2000"])
+  }
+
+  _ = game.respond("wait")
+
+  deals = game.house.settled.filter_map(voyage => {
+    if voyage.account.entries[0].deed is :traded(_, deal, _) { deal } else { none }
+  })
+
+  expect deals.size == 3 and deals.all(deal => deal.lots == 10)
+  expect deals[1].price_before == deals[0].price_after
+  expect deals[2].price_before == deals[1].price_after
+}
+
+fn number(word: Str) -> Int {
+  word.replace(",", "").to_int() else panic("{word} isn't a number")
+}
+
+// Checks a printed account as a clerk would, from its words alone. `hold` is what the ship was
+// last known to carry. Returns what the voyage brought back to the strongbox.
+fn audit(printed: Str, purse: Int, edit hold: Map<Text, Int>) -> Int {
+  var got = Map<Text, Int>(), gave = Map<Text, Int>(), closing = Map<Text, Int>(), wages = 0
+  hold["crowns"] = purse
+  for line in printed.lines() {
+    match line.words().list() {
+      [_, _, _, "Bought", lots, good, "for", crowns, ..] => {
+        got.get_or_insert(good, 0) += number(lots)
+        gave.get_or_insert("crowns", 0) += number(crowns)
+      }
+      [_, _, _, "Sold", lots, good, "for", crowns, ..] => {
+        gave.get_or_insert(good, 0) += number(lots)
+        got.get_or_insert("crowns", 0) += number(crowns)
+      }
+      [item, out, plus, minus, home] if plus.starts_with("+") => {
+        expect number(out) == (hold.get(item) else 0)
+        expect number(plus) == (got.get(item) else 0) and -number(minus) == (gave.get(item) else 0)
+        expect number(home) == number(out) + number(plus) + number(minus)
+        closing[item] = number(home)
+      }
+      ["After", paid, "in", "wages", "for", _, _, "the", "voyage", outcome, crowns, ..] => {
+        wages = number(paid)
+        expect closing["crowns"] - purse - wages
+          == number(crowns) * if outcome == "lost" { -1 } else { 1 }
+      }
+      else => {}
+    }
+  }
+
+  expect got.all((item, _) => closing.has(item))
+    and hold.all((item, lots) => lots == 0 or closing.has(item))
+  hold = closing
+  hold["crowns"] - wages
+}
+
+type Letter = List<orders.Instruction> where 1 <= it.size <= 4
+type Voyages = List<(Letter, u16)> where it.size <= 4
+
+test "the printed accounts add up, and agree with the strongbox" (ship: Ship, voyages: Voyages) {
+  var game = Game(1), cash = 9000, hold = Map<Text, Int>()
+  for (letter, wish) in voyages {
+    purse = Int(wish).clamp(0, max(cash, 0))
+    text = letter.map(it => it.text()).join("; ")
+    _ = game.play(["order {ship} buy 5 salt; {text}; sell 2 salt", "send {ship} {purse}"])
+    while game.house.berth(ship).away is not none { _ = game.respond("wait") }
+
+    cash += audit(game.respond("account {ship}"), purse, edit hold) - purse
+    expect game.prompt().contains("Strongbox: {cash.with_commas()} crowns")
+  }
 }

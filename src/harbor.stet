@@ -1,18 +1,24 @@
 // One day in one port. A harbor can't see any other, so all that's done in it follows from its own
 // market and from what the arriving ships bring.
 import random
+import ./account { Account }
 import ./atlas { Port }
 import ./market { Market }
 import ./news { Clearance, News, Passage }
 import ./rivals { Rival }
+import ./voyage { Voyage }
 
 const days_on_shipping_list = 12
 
 pub type Business =
   | packet(round: List<Port>)  // Carries only mail, round and round the same ports.
   | rival(Rival)
+  | ours(Voyage)
 
 pub data Vessel { name: Text, business: Business, passage: Passage }
+
+// What comes of a day in port: the ships that sail, and the accounts of voyages that have ended.
+pub data Tide { sailed: List<Vessel> = [], accounts: List<Account> = [] }
 
 // Each harbor has its own luck, so that nothing elsewhere can show in what it draws.
 pub type Harbor {
@@ -27,33 +33,40 @@ pub fn Harbor.new(place: Port, seed: Int) -> Harbor {
   Harbor { news: News(place), market: Market(place), rng: random.stream(seed, Int(place)) }
 }
 
-// Lands the mail, lets each ship do its business, and returns the ships as they sail.
-pub fn Harbor.run_day(edit self, take arrivals: List<Vessel>) -> List<Vessel> {
+// Lands the mail, and then lets each ship do its business, in the order that they sailed for here.
+pub fn Harbor.run_day(edit self, take arrivals: List<Vessel>) -> Tide {
   claim @news.place == old @news.place and @news.day == old @news.day + 1
 
   @news.pass_day()
   @market.pass_day(edit @rng)
   for vessel in arrivals { @news.receive(vessel.passage) }
 
-  var next_ports = List<Port>()
+  var next_ports = List<Port?>()
   for edit vessel in arrivals { next_ports.push(@do_business(edit vessel)) }
 
   // The mail is closed last, so that it tells of the day's trade.
   @cleared.retain(clearance => clearance.day + days_on_shipping_list > @news.day)
   @news.post_report(@market, @cleared)
-  for index, edit vessel in arrivals {
-    vessel.passage = @news.send(next_ports[index], weather_delay(edit @rng))
+
+  var tide = Tide {}
+  for index, vessel in take arrivals {
+    if next_ports[index] is some(to) {
+      tide.sailed.push(Vessel { ..vessel, passage: @news.send(to, weather_delay(edit @rng)) })
+    } else if vessel.business is :ours(voyage) {
+      tide.accounts.push(voyage.account)
+    }
   }
 
-  arrivals
+  tide
 }
 
-// Returns the port that the ship will sail for.
-fn Harbor.do_business(edit self, edit vessel: Vessel) -> Port {
+// Returns the port that the ship will sail for, or none if its voyage is over.
+fn Harbor.do_business(edit self, edit vessel: Vessel) -> Port? {
   claim identical(@news, old @news)
 
   match edit vessel.business {
     :packet(round) => next_call(round, @news.place)
+    :ours(voyage) => voyage.call_at(edit @market, @news)
     :rival(rival) => {
       to = rival.trade(edit @market, @news, edit @rng)
       if rival.cargo is some(cargo) {

@@ -1,17 +1,43 @@
-// The counting house's own books. They hold nothing about a ship but what it left with.
+// The counting house's own books. They hold nothing about a ship but what it left with, until it's
+// home again.
+import ./account { Account, Cargo }
 import ./atlas { Ship }
+import ./calendar { Day }
 import ./orders { Instruction }
+import ./voyage { Voyage }
 import ./words { Mistake }
+
+pub const opening_cash = 9000
+
+pub data Departure { day: Day, instructions: List<Instruction>, purse: Size }
+
+// A voyage that's over and paid off.
+pub data Settlement { departure: Departure, account: Account, days: Size }
+
+pub fn Settlement.wages(self) -> Int { @days * @account.ship.wages }
+pub fn Settlement.profit(self) -> Int { @account.cash - @account.cash_out - @wages() }
 
 pub data Berth {
   draft: List<Instruction> = [],  // For the next voyage.
+  cargo: Cargo = [0; 6],          // As it was when the ship was last at home.
+  away: Departure? = none,
 }
 
-pub type House { berths: Map<Ship, Berth> }
+// Wages are always paid, so they can overdraw `cash`.
+pub type House {
+  pub readonly cash: Int = opening_cash,
+  pub readonly settled: List<Settlement> = [],
+  berths: Map<Ship, Berth>,
+}
 
 pub fn House.new() -> House { House { berths: Map.of(Ship.all, ship => (ship, Berth {})) } }
 
 pub fn House.berth(self, ship: Ship) -> read Berth { @berths[ship] }
+
+pub fn House.last_voyage(self, ship: Ship) -> read Settlement {
+  @settled.last_where(it => it.account.ship == ship)
+    else fail Mistake { message: "The {ship.title} hasn't finished a voyage yet." }
+}
 
 pub fn House.write(edit self, ship: Ship, instructions: [Instruction]) {
   @berths[ship].draft.extend(instructions)
@@ -26,4 +52,52 @@ pub fn House.strike(edit self, ship: Ship, line: Int?) {
   }
 
   _ = draft.remove(number - 1)
+}
+
+// Hands the captain his instructions and a purse from the strongbox.
+pub fn House.send(edit self, ship: Ship, purse: Int, today: Day) -> Voyage {
+  require purse >= 0
+
+  claim if fails { identical(self, old self) }
+  claim if succeeds {
+    @cash == old @cash - purse
+      and purse <= max(old @cash, 0)
+      and result.account.ship == ship
+      and result.account.cash_out == purse
+      and result.account.cargo_out == (old @berths)[ship].cargo
+      and result.orders == (old @berths)[ship].draft + [:sail(atlas.home)]
+  }
+
+  edit berth = @berths[ship]
+  if berth.away is not none {
+    fail Mistake { message: "The {ship.title} is already away." }
+  }
+
+  if berth.draft.is_empty() {
+    fail Mistake { message: "{ship.captain} won't sail without instructions. Type: order {ship}" }
+  }
+
+  if purse > max(@cash, 0) {
+    fail Mistake { message: "The strongbox stands at only {@cash.with_commas()} crowns." }
+  }
+
+  voyage = Voyage(ship, berth.draft, purse, berth.cargo)
+  berth.away = Departure { day: today, instructions: replace(edit berth.draft, []), purse }
+  @cash -= purse
+  voyage
+}
+
+// Takes in the captain's purse and pays off the crew. Unsold cargo stays aboard.
+pub fn House.settle(edit self, account: Account, today: Day) -> Settlement {
+  claim result.account == account and @cash == old @cash + account.cash - result.wages()
+  claim @berths[account.ship].cargo == account.cargo
+
+  edit berth = @berths[account.ship]
+  departure = berth.away.take() else panic("only a ship that was sent can come home")
+  berth.cargo = account.cargo
+
+  settlement = Settlement { departure, account, days: today - departure.day }
+  @cash += account.cash - settlement.wages()
+  @settled.push(settlement)
+  settlement
 }

@@ -21,7 +21,7 @@ test "a seed repeats a game, and another seed gives another" with scenarios {
   scenarios.run(main, autostart: false, () => {
     input = "wait 20\nprices\n"
     first = run_command("--seed 7", input: input)
-    expect first.stdout.contains("-- Aldermouth, 21 Mar --")
+    expect first.stdout.contains("-- Aldermouth, 21 Mar.")
     expect run_command("--seed 7", input: input) == first
     expect run_command("--seed 8", input: input) != first
   })

@@ -1,9 +1,11 @@
 // The whole sea. It shows the rest of the program only what can be seen from the home port.
+import ./account { Account }
 import ./atlas { Port, home }
 import ./calendar { Day }
-import ./harbor { Business, Harbor, Vessel }
+import ./harbor { Business, Harbor, Tide, Vessel }
 import ./news { News }
 import ./rivals { Rival }
+import ./voyage { Voyage }
 
 // Every round takes in the home port, and between them they call everywhere.
 const packet_rounds: List<(Text, List<Port>)> = [
@@ -27,6 +29,9 @@ pub type World { pub readonly today: Day, harbors: Map<Port, Harbor>, at_sea: Li
 // A ship that was seen to come in to the home port.
 pub data Arrival { name: Text, from: Port }
 
+// What can be seen of a day from the counting house's window.
+pub data DayAtHome { arrivals: List<Arrival> = [], accounts: List<Account> = [] }
+
 pub fn World.new(seed: Int) -> World {
   var harbors = Map<Port, Harbor>()
   for place in Port.all { harbors[place] = Harbor(place, seed) }
@@ -48,17 +53,22 @@ fn World.fit_out(edit self, name: Str, take business: Business, place: Port) {
   @at_sea.push(Vessel { name, business, passage: @harbors[place].news.send(place, 1) })
 }
 
+pub fn World.launch(edit self, take voyage: Voyage) {
+  name = "your {voyage.account.ship.title}"
+  @fit_out(name, :ours(voyage), home)
+}
+
 pub fn World.home_news(self) -> read News {
   claim result.place == home and result.day == @today
 
   @harbors[home].news
 }
 
-pub fn World.pass_day(edit self) -> List<Arrival> {
+pub fn World.pass_day(edit self) -> DayAtHome {
   claim @today == old @today + 1
 
   @today += 1
-  var landing = Map<Port, List<Vessel>>(), seen = List<Arrival>()
+  var landing = Map<Port, List<Vessel>>(), seen = DayAtHome {}
   for vessel in take replace(edit @at_sea, []) {
     if vessel.passage.due > @today {
       @at_sea.push(vessel)
@@ -66,12 +76,17 @@ pub fn World.pass_day(edit self) -> List<Arrival> {
     }
 
     from = vessel.passage.from()
-    if vessel.passage.to == home and from != home { seen.push(Arrival { name: vessel.name, from }) }
+    if vessel.passage.to == home and from != home {
+      seen.arrivals.push(Arrival { name: vessel.name, from })
+    }
+
     landing.get_or_insert(vessel.passage.to, []).push(vessel)
   }
 
   for place, edit harbor in @harbors {
-    @at_sea.append(harbor.run_day(landing.swap_remove(place) else []))
+    Tide { sailed, accounts } = take harbor.run_day(landing.swap_remove(place) else [])
+    @at_sea.append(sailed)
+    if place == home { seen.accounts = accounts }
   }
 
   seen

@@ -1,0 +1,97 @@
+// Shows a captain's account. Each line that has a price begins with its date and its port.
+import unicode
+import ./account { Account, Entry, Stop }
+import ./atlas { Good }
+import ./calendar { date }
+import ./house { Settlement }
+import ./market { Deal }
+import ./orders { Side }
+
+pub fn settlement(voyage: Settlement) -> Text {
+  account = voyage.account
+  days = voyage.days.with_noun("day")
+  wages = voyage.wages().with_commas()
+  outcome = if voyage.profit() >= 0 { "gained" } else { "lost" }
+  crowns = voyage.profit().abs().with_noun("crown")
+  aside = if account.cargo == account.cargo_out { "" } else { ", cargo aside" }
+
+  var lines: List<Text> = ["{account.ship.captain}'s account of the {account.ship.title}'s voyage:"]
+  lines.extend(entries(account.entries))
+  lines.push("")
+  lines.extend(reconciliation(account).lines().map(line => "  {line}"))
+  lines.push("")
+  lines.push("  After {wages} in wages for {days}, the voyage {outcome} {crowns}{aside}.")
+  lines.join("\n")
+}
+
+pub fn entries(log: [Entry]) -> List<Text> {
+  var lines = List<Text>()
+  for entry in log {
+    heading = "  {date(entry.day).pad_start(6)}  {entry.place.title.pad_end(10)}  "
+    for sentence in sentences(entry) { lines.push(heading + sentence) }
+  }
+
+  lines
+}
+
+fn sentences(entry: Entry) -> List<Text> {
+  is_staying = entry.next == entry.place
+  match entry.deed {
+    :sailed => if is_staying { [] } else { ["Sailed for {entry.next.title}."] }
+    :traded(side, deal, stop) => {
+      var said: List<Text> = [trade(side, deal, stop)]
+      if not is_staying { said.push("Fell back on {entry.next.title}.") }
+      said
+    }
+    :chose(weighed) => {
+      var said = weighed.map(quote => "Had word of {quote.text()}.")
+      if weighed.is_empty() { said.push("Had no word of any of those ports.") }
+      said.push(if is_staying { "Chose to stay." } else { "Chose {entry.next.title}, and sailed." })
+      said
+    }
+  }
+}
+
+fn trade(side: Side, deal: Deal, stop: Stop) -> Text {
+  verb = if side == :buy { "Bought" } else { "Sold" }
+  what = if deal.lots == 0 {
+    "{verb} no {deal.good} (price {deal.price_before})."
+  } else {
+    "{verb} {deal.lots} {deal.good} for {deal.crowns.with_commas()} "
+      + "(price {deal.price_before} to {deal.price_after})."
+  }
+
+  what + match stop {
+    :finished if deal.lots > 0 => ""
+    :finished => if side == :buy { " Hold full." } else { " None aboard." }
+    :price => if side == :buy { " Too dear." } else { " Too cheap." }
+    :purse => " Purse spent."
+    :hold => " Hold full."
+  }
+}
+
+fn reconciliation(account: Account) -> Text {
+  var rows: List<List<Text>> = [["", "Sailed with", "Got", "Gave", "Came home with"]]
+  rows.push(
+    row("crowns", account.cash_out, account.crowns(:sell), account.crowns(:buy), account.cash)
+  )
+  for good in Good.all {
+    went_out = account.cargo_out[Int(good)]
+    bought = account.lots(:buy, good)
+    if went_out + bought > 0 {
+      rows.push(row(good.name, went_out, bought, account.lots(:sell, good), account.aboard(good)))
+    }
+  }
+
+  unicode.format_table(rows, [:left, :right, :right, :right, :right])
+}
+
+fn row(title: Str, went_out: Int, gained: Int, given: Int, came_home: Int) -> List<Text> {
+  [
+    title,
+    went_out.with_commas(),
+    "+{gained.with_commas()}",
+    "-{given.with_commas()}",
+    came_home.with_commas(),
+  ]
+}
