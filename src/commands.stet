@@ -11,7 +11,9 @@ pub type Command =
   | chart(from: Port)
   | order(Ship, List<Instruction>)
   | strike(Ship, line: Int?)
+  | again(Ship)
   | send(Ship, purse: Int)
+  | fleet
   | account(Ship)
   | wait(days: Int?)
   | help
@@ -23,7 +25,9 @@ table Verb | usage: Str           | purpose: Str {
   chart    | "chart [PORT]"       | "the ports, their trades, and the days' sail to each"
   order    | "order SHIP [TEXT]"  | "add to a captain's instructions, or read them over"
   strike   | "strike SHIP [LINE]" | "strike out one line of them, or all"
+  again    | "again SHIP"         | "copy out her last instructions, in place of any new ones"
   send     | "send SHIP CROWNS"   | "send her off, with a purse to buy cargo from"
+  fleet    | "fleet"              | "your ships, as you last heard of them"
   account  | "account SHIP"       | "the account of her last voyage"
   wait     | "wait [DAYS]"        | "let the days go by, until something happens"
   help     | "help"               | "this list"
@@ -45,6 +49,8 @@ pub fn parse(line: Str) -> Command {
     (:order, [ship, ..]) => :order(read_ship(ship), orders.parse_all(typed[2..].join(" ")))
     (:strike, [ship]) => :strike(read_ship(ship), none)
     (:strike, [ship, number]) => :strike(read_ship(ship), read_number(number, 1))
+    (:again, [ship]) => :again(read_ship(ship))
+    (:fleet, []) => :fleet
     (:send, [ship, purse]) => :send(read_ship(ship), read_number(purse, 0))
     (:account, [ship]) => :account(read_ship(ship))
     (:wait, []) => :wait(none)

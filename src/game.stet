@@ -39,6 +39,11 @@ fn Game.obey(edit self, command: Command) -> Text {
       @house.strike(ship, line)
       books.draft(@house, ship)
     }
+    :again(ship) => {
+      @house.write_again(ship)
+      books.draft(@house, ship)
+    }
+    :fleet => books.fleet(@house, @world.home_news())
     :send(ship, purse) => @send(ship, purse)
     :account(ship) => logbook.settlement(@house.last_voyage(ship))
     :wait(days) => @wait(days)
@@ -80,6 +85,13 @@ fn Game.pass_day(edit self, edit lines: List<Text>) -> Events {
   var told = copy headlines.lines
   for account in seen.accounts {
     told.push(logbook.settlement(@house.settle(account, @world.today)))
+  }
+
+  // A captain who has just come home has told it all in his account.
+  for ship, letter in @world.home_news().letters {
+    if yesterday.letters.get(ship) != letter and @house.berth(ship).away is not none {
+      told.push(logbook.letter(ship, letter))
+    }
   }
 
   if not told.is_empty() {

@@ -119,3 +119,27 @@ test "the printed accounts add up, and agree with the strongbox" (ship: Ship, vo
     expect game.prompt().contains("Strongbox: {cash.with_commas()} crowns")
   }
 }
+
+test "the last instructions can be copied out again" {
+  var game = Game(1)
+  expect game.respond("again wren") == "The Wren hasn't finished a voyage yet."
+
+  written = game.respond("order wren buy 1 salt; sail fen")
+  expect game.play(["send wren 500", "order wren sail jor", "again wren"]) == written
+  expect game.play(["strike wren", "wait 99", "again wren"]) == written
+}
+
+test "a ship that's away is known only by letters that have had time to come" (seed: u16) {
+  var game = Game(seed), heard_from = Set<atlas.Port>()
+  _ = game.play(["order wren sail jor; sail lan; sail hes; sail esk", "send wren 0", "wait 1"])
+  while game.house.berth(:wren).away is not none {
+    letter = copy game.world.home_news().letters[:wren]
+    expect game.world.today >= letter.day + atlas.sailing_days(letter.place, atlas.home)
+    expect game.respond("fleet").ends_with(logbook.letter(:wren, letter))
+    heard_from.add(letter.place)
+    _ = game.respond("wait 1")
+  }
+
+  // Any one letter may be overtaken by a later one.
+  expect heard_from.any(place => place != atlas.home)
+}

@@ -62,11 +62,19 @@ pub fn Harbor.run_day(edit self, take arrivals: List<Vessel>) -> Tide {
 
 // Returns the port that the ship will sail for, or none if its voyage is over.
 fn Harbor.do_business(edit self, edit vessel: Vessel) -> Port? {
-  claim identical(@news, old @news)
+  claim @news.place == old @news.place and @news.day == old @news.day
 
   match edit vessel.business {
     :packet(round) => next_call(round, @news.place)
-    :ours(voyage) => voyage.call_at(edit @market, @news)
+    :ours(voyage) => {
+      written = voyage.account.entries.size
+      next = voyage.call_at(edit @market, @news)
+      if next is not none {
+        @news.post_letter(voyage.account.ship, voyage.account.entries[written..])
+      }
+
+      next
+    }
     :rival(rival) => {
       to = rival.trade(edit @market, @news, edit @rng)
       if rival.cargo is some(cargo) {

@@ -43,6 +43,17 @@ pub fn House.write(edit self, ship: Ship, instructions: [Instruction]) {
   @berths[ship].draft.extend(instructions)
 }
 
+// Replaces the draft with the instructions that the ship was last sent with.
+pub fn House.write_again(edit self, ship: Ship) {
+  last = if @berths[ship].away is some(departure) {
+    departure
+  } else {
+    @last_voyage(ship).departure
+  }
+
+  @berths[ship].draft = last.instructions
+}
+
 // Lines count from 1. With no line, this strikes them all out.
 pub fn House.strike(edit self, ship: Ship, line: Int?) {
   edit draft = @berths[ship].draft

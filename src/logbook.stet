@@ -1,10 +1,11 @@
 // Shows a captain's account. Each line that has a price begins with its date and its port.
 import unicode
 import ./account { Account, Entry, Stop }
-import ./atlas { Good }
+import ./atlas { Good, Ship }
 import ./calendar { date }
 import ./house { Settlement }
 import ./market { Deal }
+import ./news { Letter }
 import ./orders { Side }
 
 pub fn settlement(voyage: Settlement) -> Text {
@@ -24,7 +25,11 @@ pub fn settlement(voyage: Settlement) -> Text {
   lines.join("\n")
 }
 
-pub fn entries(log: [Entry]) -> List<Text> {
+pub fn letter(ship: Ship, letter: Letter) -> Text {
+  "{ship.captain} of the {ship.title} writes:\n{entries(letter.entries).join("\n")}"
+}
+
+fn entries(log: [Entry]) -> List<Text> {
   var lines = List<Text>()
   for entry in log {
     heading = "  {date(entry.day).pad_start(6)}  {entry.place.title.pad_end(10)}  "

@@ -1,5 +1,6 @@
 // What's known in a port, and the only way for it to get to another: a ship's passage.
-import ./atlas { Good, Port, sailing_days }
+import ./account { Entry }
+import ./atlas { Good, Port, Ship, sailing_days }
 import ./calendar { Day, date }
 import ./market { Market, Price, Prices }
 
@@ -24,16 +25,23 @@ pub fn Report.quote(self, good: Good) -> Quote {
 
 pub fn Quote.text(self) -> Text { "{@good} {@price} at {@place.title} on {date(@day)}" }
 
-// The latest word from each port that has reached `place` by `day`.
+// A captain's word of what he did in one port.
+pub data Letter { place: Port, day: Day, entries: List<Entry> }
+
+// The latest word from each port, and from each of the player's ships, that has reached `place` by
+// `day`.
 pub type News {
   pub readonly place: Port,
   pub readonly day: Day,
   pub readonly reports: Map<Port, Report> = Map(),
+  pub readonly letters: Map<Ship, Letter> = Map(),
 }
   // No news has traveled faster than a ship can sail.
   claim every source, report in @reports {
     report.place == source and report.day + sailing_days(source, @place) <= @day
   }
+
+  claim every _, letter in @letters { letter.day + sailing_days(letter.place, @place) <= @day }
 
 // A ship's crossing. Its mail is all that was known where it sailed from, and is sealed until it
 // lands.
@@ -46,7 +54,7 @@ pub fn Passage.sailed_on(self) -> Day { @mail.day }
 pub fn News.new(place: Port) -> News { News { place, day: 0 } }
 
 pub fn News.pass_day(edit self) {
-  claim @place == old @place and @day == old @day + 1 and identical(@reports, old @reports)
+  claim identical(self, News { ..old self, day: old @day + 1 })
 
   @day += 1
 }
@@ -69,6 +77,12 @@ pub fn News.post_report(edit self, market: Market, cleared: [Clearance]) {
   }
 }
 
+pub fn News.post_letter(edit self, ship: Ship, entries: [Entry]) {
+  claim identical(self, News { ..old self, letters: @letters })
+
+  @letters[ship] = Letter { place: @place, day: @day, entries: copy entries }
+}
+
 pub fn News.send(self, to: Port, delay: Size) -> Passage {
   claim identical(result.mail, self) and result.to == to
   claim result.due == @day + sailing_days(@place, to) + delay
@@ -84,6 +98,16 @@ pub fn News.receive(edit self, passage: Passage) {
   // Nothing is learned but what the ship brought, and the later of two reports is the one kept.
   claim every source: Port {
     @reports.get(source) == later((old @reports).get(source), passage.mail.reports.get(source))
+  }
+
+  claim every ship, letter in @letters {
+    (old @letters).get(ship) == letter or passage.mail.letters.get(ship) == letter
+  }
+
+  for ship, letter in passage.mail.letters {
+    proof atlas.no_detour_is_shorter(letter.place, passage.mail.place, @place)
+    if @letters.get(ship) is some(known) and known.day >= letter.day { continue }
+    @letters[ship] = letter
   }
 
   for source, report in passage.mail.reports {

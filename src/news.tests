@@ -31,3 +31,12 @@ test "what happens after a ship has sailed isn't in its mail" {
   aldermouth.receive(passage)
   expect passage.due == 4 and aldermouth.reports[:fennick].day == 1
 }
+
+test "a captain's earlier letter doesn't replace a later one that overtook it" {
+  var jorrow = news_on(:jorrow, 1), ilvane = news_on(:ilvane, 6), home = news_on(:aldermouth, 13)
+  jorrow.post_letter(:wren, [])
+  ilvane.post_letter(:wren, [])
+  home.receive(ilvane.send(:aldermouth, 0))
+  home.receive(jorrow.send(:aldermouth, 3))
+  expect home.letters[:wren] == Letter { place: :ilvane, day: 6, entries: [] }
+}
