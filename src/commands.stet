@@ -16,6 +16,7 @@ pub type Command =
   | fleet
   | account(Ship)
   | wait(days: Int?)
+  | retire
   | help
   | quit
 
@@ -30,6 +31,7 @@ table Verb | usage: Str           | purpose: Str {
   fleet    | "fleet"              | "your ships, as you last heard of them"
   account  | "account SHIP"       | "the account of her last voyage"
   wait     | "wait [DAYS]"        | "let the days go by, until something happens"
+  retire   | "retire"             | "pay the bank early, and end the game"
   help     | "help"               | "this list"
   quit     | "quit"               | "walk away"
 }
@@ -55,6 +57,7 @@ pub fn parse(line: Str) -> Command {
     (:account, [ship]) => :account(read_ship(ship))
     (:wait, []) => :wait(none)
     (:wait, [days]) => :wait(read_number(days, 1))
+    (:retire, []) => :retire
     (:help, []) => :help
     (:quit, []) => :quit
     else => fail Mistake { message: "Write it as: {verb.usage}" }

@@ -1,5 +1,6 @@
 // Answers the player's lines. It uses no input or output of its own.
-import ./atlas { Ship }
+import ./atlas { Good, Ship }
+import ./bank { Reckoning }
 import ./books
 import ./calendar { Day, date }
 import ./chart
@@ -7,6 +8,7 @@ import ./commands { Command }
 import ./house { House }
 import ./letters
 import ./logbook
+import ./market
 import ./words { Mistake }
 import ./world { Arrival, World }
 
@@ -47,6 +49,7 @@ fn Game.obey(edit self, command: Command) -> Text {
     :send(ship, purse) => @send(ship, purse)
     :account(ship) => logbook.settlement(@house.last_voyage(ship))
     :wait(days) => @wait(days)
+    :retire => @retire()
     :chart(from) => "{chart.map()}\n\n{chart.trades(from)}"
     :help => commands.help()
     :quit => {
@@ -57,16 +60,56 @@ fn Game.obey(edit self, command: Command) -> Text {
 }
 
 fn Game.send(edit self, ship: Ship, purse: Int) -> Text {
+  if @world.today >= bank.due_day {
+    fail Mistake { message: "The note is due, and the bank will let no ship leave." }
+  }
+
   @world.launch(@house.send(ship, purse, @world.today))
   "{ship.captain} takes your instructions and {purse.with_noun("crown")}, and begins in the morning."
 }
 
-// This stops when a ship comes home, and with no number of days, at word of a new shortage too.
+fn Game.retire(edit self) -> Text {
+  if not @house.is_fleet_home() {
+    fail Mistake { message: "You can't close the books until every ship is home." }
+  }
+
+  if @house.cash < bank.note {
+    lacking = (bank.note - @house.cash).with_noun("crown")
+    fail Mistake { message: "The strongbox is {lacking} short of the note. To give up, type quit." }
+  }
+
+  @close_books()
+}
+
+fn Game.close_books(edit self) -> Text {
+  var auction = List<market.Deal>()
+  for good in Good.all {
+    lots = @house.unsold(good)
+    if lots > 0 { auction.push(@world.auction(good, lots)) }
+  }
+
+  @is_over = true
+  Reckoning { day: @world.today, cash: @house.cash, auction }.text(atlas.home.title)
+}
+
+// This stops when a ship comes home or the note falls due, and with no number of days, at word of a
+// new shortage too.
 fn Game.wait(edit self, days: Int?) -> Text {
   before = copy @world.home_news()
   var lines = List<Text>()
   while @world.today - before.day != days {
     events = @pass_day(edit lines)
+    if @world.today >= bank.due_day and @house.is_fleet_home() {
+      lines.push(@close_books())
+      return lines.join("\n")
+    }
+
+    if @world.today == bank.due_day {
+      fee = bank.daily_late_fee.with_commas()
+      lines.push("The note is due. The bank charges {fee} crowns a day until your ships are home.")
+      break
+    }
+
     if events.has_homecoming or (days is none and events.has_new_shortage) { break }
   }
 

@@ -143,3 +143,76 @@ test "a ship that's away is known only by letters that have had time to come" (s
   // Any one letter may be overtaken by a later one.
   expect heard_from.any(place => place != atlas.home)
 }
+
+test "a house that does nothing is bankrupt on the day that the note falls due" {
+  var game = Game(1)
+  expect game.respond("retire").contains("41,000 crowns short") and not game.is_over
+
+  ending = game.respond("wait 9223372036854775807")
+  expect game.is_over
+    and ending.contains("closed on 31 Oct")
+    and ending.contains("You are bankrupt")
+}
+
+test "the books stay open, at a price, until the last ship is home" {
+  var game = Game(1)
+  _ = game.play(["wait 240", "order wren buy 5 salt; sail jor", "send wren 900", "wait 1"])
+  expect game.respond("retire").contains("until every ship is home")
+  expect game.respond("wait 99").contains("The note is due.") and game.world.today == bank.due_day
+  expect game.play(["order petrel sail fen", "send petrel 0"]).contains("will let no ship leave")
+
+  ending = game.respond("wait 99")
+  late = game.world.today - bank.due_day
+  expect game.is_over and late >= 15 and ending.contains("5 salt, sold at Aldermouth on")
+  expect ending.contains("Fees for {late} days late")
+    and ending.contains("-{(late * 600).with_commas()}")
+}
+
+const rounds: List<(Ship, Text)> = [
+  (
+    :marigold,
+    "buy wool max 150; sail ilv; sell wool min 150; buy grain max 100; sail cor; "
+      + "sell grain min 100; buy wine max 190; sail home; sell wine min 190",
+  ),
+  (:petrel, "sail kes; buy spice max 240; sail home; sell spice min 250"),
+  (
+    :wren,
+    "sail dun; buy timber max 120; sail bri; sell timber min 120; buy salt max 80; sail fen; "
+      + "sell salt min 80; buy grain max 100; sail dun; sell grain min 100",
+  ),
+]
+
+// Sends each idle ship on its usual round, and waits.
+fn Game.trade_steadily(edit self) -> Text {
+  for (ship, round) in rounds {
+    if @house.berth(ship).away is none and @world.today < 280 {
+      purse = (@house.cash / 2).clamp(0, 9000)
+      _ = @play(["order {ship} {round}", "send {ship} {purse}"])
+    }
+  }
+
+  @respond("wait")
+}
+
+test "a careful trader can retire solvent" {
+  var game = Game(each(1, 2)), ending = ""
+  while not game.is_over { ending = game.trade_steadily() }
+  expect ending.contains("You retire solvent")
+}
+
+test "a house that can pay may retire early, and its unsold cargo counts" {
+  var game = Game(1)
+  while game.house.cash < bank.note and not game.is_over { _ = game.trade_steadily() }
+  while not game.house.is_fleet_home() { _ = game.respond("wait") }
+  _ = game.play(["order wren sell timber; sell grain; buy 3 salt", "send wren 500", "wait"])
+
+  ending = game.respond("retire")
+  expect game.is_over and game.world.today < bank.due_day and ending.contains("You retire solvent")
+
+  amounts = ending.lines()
+    .filter(line => line.starts_with("  "))
+    .map(line => { number(line.words().last() else "") })
+
+  expect amounts[0] == game.house.cash and ending.contains("salt, sold at Aldermouth")
+  expect amounts[..amounts.size - 1].sum() == amounts.last()
+}

@@ -2,8 +2,8 @@
 // market and from what the arriving ships bring.
 import random
 import ./account { Account }
-import ./atlas { Port }
-import ./market { Market }
+import ./atlas { Good, Port }
+import ./market { Deal, Market }
 import ./news { Clearance, News, Passage }
 import ./rivals { Rival }
 import ./voyage { Voyage }
@@ -90,6 +90,12 @@ fn Harbor.do_business(edit self, edit vessel: Vessel) -> Port? {
       to
     }
   }
+}
+
+pub fn Harbor.auction(edit self, good: Good, lots: Size) -> Deal {
+  claim identical(@news, old @news)
+
+  @market.sell(good, lots, 1)
 }
 
 fn next_call(round: [Port], here: Port) -> Port {

@@ -1,7 +1,7 @@
 // The counting house's own books. They hold nothing about a ship but what it left with, until it's
 // home again.
 import ./account { Account, Cargo }
-import ./atlas { Ship }
+import ./atlas { Good, Ship }
 import ./calendar { Day }
 import ./orders { Instruction }
 import ./voyage { Voyage }
@@ -33,6 +33,12 @@ pub type House {
 pub fn House.new() -> House { House { berths: Map.of(Ship.all, ship => (ship, Berth {})) } }
 
 pub fn House.berth(self, ship: Ship) -> read Berth { @berths[ship] }
+
+pub fn House.is_fleet_home(self) -> Bool { @berths.all((_, berth) => berth.away is none) }
+
+pub fn House.unsold(self, good: Good) -> Size {
+  @berths.values().sum(berth => berth.cargo[Int(good)])
+}
 
 pub fn House.last_voyage(self, ship: Ship) -> read Settlement {
   @settled.last_where(it => it.account.ship == ship)

@@ -1,8 +1,9 @@
 // The whole sea. It shows the rest of the program only what can be seen from the home port.
 import ./account { Account }
-import ./atlas { Port, home }
+import ./atlas { Good, Port, home }
 import ./calendar { Day }
 import ./harbor { Business, Harbor, Tide, Vessel }
+import ./market { Deal }
 import ./news { News }
 import ./rivals { Rival }
 import ./voyage { Voyage }
@@ -56,6 +57,10 @@ fn World.fit_out(edit self, name: Str, take business: Business, place: Port) {
 pub fn World.launch(edit self, take voyage: Voyage) {
   name = "your {voyage.account.ship.title}"
   @fit_out(name, :ours(voyage), home)
+}
+
+pub fn World.auction(edit self, good: Good, lots: Size) -> Deal {
+  @harbors[home].auction(good, lots)
 }
 
 pub fn World.home_news(self) -> read News {

@@ -1,0 +1,73 @@
+// The note that the house owes, and the reckoning that ends the game.
+import ./calendar { Day, date }
+import ./market { Deal }
+
+pub const note = 50_000
+pub const due_day = 303  // 31 October.
+
+// Three ships earn far less than this on an average day, so it doesn't pay to keep them out.
+pub const daily_late_fee = 600
+
+// `auction` is the sale of whatever was still aboard the ships.
+pub data Reckoning { day: Day, cash: Int, auction: List<Deal> }
+
+fn Reckoning.days_late(self) -> Int { max(@day - due_day, 0) }
+
+// What's left once the bank has been paid.
+pub fn Reckoning.fortune(self) -> Int {
+  @cash + @auction.sum(deal => deal.crowns) - note - @days_late() * daily_late_fee
+}
+
+pub fn Reckoning.is_solvent(self) -> Bool {
+  // Whoever can pay in time is solvent, and nobody who can't pay the note and its fees is.
+  spec means = @cash + @auction.sum(deal => deal.crowns)
+  claim if @day <= 303 { result == (means >= 50_000) }
+  claim if @day > 303 { result == (means >= 50_000 + 600 * (@day - 303)) }
+
+  @fortune() >= 0
+}
+
+table retirement(fortune: Int) -> Str {
+  0..=14_999      => "two rooms over a chandler's, where nobody duns you"
+  15_000..=29_999 => "a cottage on the headland, with a good view of other people's ships"
+  30_000..=49_999 => "a tall house on the square, and a pew with your name on it"
+  else            => "an estate so far inland that all the news is old, and none of it matters"
+}
+
+pub fn Reckoning.text(self, quay: Str) -> Text {
+  var lines: List<Text> = ["The books are closed on {date(@day)}."]
+  lines.push(item("In the strongbox", @cash))
+  for deal in @auction {
+    lines.push(item("{deal.lots} {deal.good}, sold at {quay} on {date(@day)}", deal.crowns))
+  }
+
+  lines.push(item("The bank's note", -note))
+  if @days_late() > 0 {
+    lines.push(
+      item("Fees for {@days_late().with_noun("day")} late", -@days_late() * daily_late_fee)
+    )
+  }
+
+  lines.push(item("Balance", @fortune()))
+  lines.push(
+    if @is_solvent() {
+      "You retire solvent, to {retirement(@fortune())}."
+    } else {
+      "You are bankrupt. The bank takes the ships, and in Jorrow they won't hear of it for weeks."
+    }
+  )
+
+  lines.join("\n")
+}
+
+fn item(title: Str, crowns: Int) -> Text {
+  "  {title.pad_end(42)}{crowns.with_commas().pad_start(10)}"
+}
+
+test "one crown short is bankrupt, and so is one day late with only the note" {
+  expect Reckoning { day: due_day, cash: note, auction: [] }.is_solvent()
+  expect not Reckoning { day: due_day, cash: note - 1, auction: [] }.is_solvent()
+  expect not Reckoning { day: due_day + 1, cash: note, auction: [] }.is_solvent()
+}
+
+expect date(due_day) == "31 Oct"
