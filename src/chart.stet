@@ -20,7 +20,7 @@ pub fn map() -> Text {
 }
 
 pub fn trades(from: Port) -> Text {
-  var rows: List<List<Text>> = [["Port", "Days from {from.title}", "Cheap", "Dear"]]
+  var rows: List<List<Text>> = [["Port", "Days from {from.title}", "Makes", "Wants"]]
   for to in Port.all.sorted_by(it => sailing_days(from, it)) {
     wanted = "{to.wants}, {to.also_wants}"
     rows.push([to.title, "{sailing_days(from, to)}", to.makes.name, wanted])

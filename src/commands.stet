@@ -26,20 +26,24 @@ table Verb | usage: Str           | purpose: Str {
   chart    | "chart [PORT]"       | "the ports, their trades, and the days' sail to each"
   order    | "order SHIP [TEXT]"  | "add to a captain's instructions, or read them over"
   strike   | "strike SHIP [LINE]" | "strike out one line of them, or all"
-  again    | "again SHIP"         | "copy out her last instructions, in place of any new ones"
-  send     | "send SHIP CROWNS"   | "send her off, with a purse to buy cargo from"
+  again    | "again SHIP"         | "replace them with the last ones that she sailed with"
+  send     | "send SHIP CROWNS"   | "send a ship off, with a purse to buy cargo from"
   fleet    | "fleet"              | "your ships, as you last heard of them"
-  account  | "account SHIP"       | "the account of her last voyage"
+  account  | "account SHIP"       | "the account of a ship's last voyage"
   wait     | "wait [DAYS]"        | "let the days go by, until something happens"
   retire   | "retire"             | "pay the bank early, and end the game"
-  help     | "help"               | "this list"
-  quit     | "quit"               | "walk away"
+  help     | "help"               | "how to play"
+  quit     | "quit"               | "give up"
 }
 
 pub fn parse(line: Str) -> Command {
   lowered = line.lower_ascii()
   typed = lowered.words().list()
   first = typed.first() else fail Mistake { message: "Type a command, or help." }
+  if first is "buy" | "sell" | "sail" {
+    fail Mistake { message: "That's for a captain to do. Begin with: order SHIP {first} ..." }
+  }
+
   verb = words.pick(first, "a command", Verb.all, it => it.name)
 
   match (verb, typed[1..]) {
@@ -64,10 +68,14 @@ pub fn parse(line: Str) -> Command {
   }
 }
 
-pub fn help() -> Text {
+pub fn summary() -> Text {
   rows: List<List<Text>> = Verb.all.map(verb => [verb.usage, verb.purpose])
-  "{unicode.format_table(rows, [])}Any name can be cut short, as in: ch dun"
+  unicode.format_table(rows, [])
 }
 
 expect parse("  CH  Dun ") == :chart(:dunmarrow)
 expect parse("chart a b") fails Mistake { message: "Write it as: chart [PORT]" }
+
+expect parse("sail fen") fails Mistake {
+  message: "That's for a captain to do. Begin with: order SHIP sail ...",
+}

@@ -1,14 +1,17 @@
 // Answers the player's lines. It uses no input or output of its own.
+import unicode/wrapping
 import ./atlas { Good, Ship }
 import ./bank { Reckoning }
 import ./books
 import ./calendar { Day, date }
 import ./chart
 import ./commands { Command }
+import ./guide
 import ./house { House }
 import ./letters
 import ./logbook
 import ./market
+import ./orders
 import ./words { Mistake }
 import ./world { Arrival, World }
 
@@ -51,7 +54,7 @@ fn Game.obey(edit self, command: Command) -> Text {
     :wait(days) => @wait(days)
     :retire => @retire()
     :chart(from) => "{chart.map()}\n\n{chart.trades(from)}"
-    :help => commands.help()
+    :help => guide.help()
     :quit => {
       @is_over = true
       "You lock the counting house and walk away."
@@ -64,8 +67,12 @@ fn Game.send(edit self, ship: Ship, purse: Int) -> Text {
     fail Mistake { message: "The note is due, and the bank will let no ship leave." }
   }
 
+  expected = @world.today + 1 + orders.planned_days(@house.berth(ship).draft)
   @world.launch(@house.send(ship, purse, @world.today))
-  "{ship.captain} takes your instructions and {purse.with_noun("crown")}, and begins in the morning."
+
+  warning = if expected > bank.due_day { " That's after the note falls due." } else { "" }
+  "{ship.captain} takes your instructions and {purse.with_noun("crown")}, and begins in the morning.\n"
+    + "With fair winds and no change of plan, expect him on {date(expected)}.{warning}"
 }
 
 fn Game.retire(edit self) -> Text {
@@ -151,5 +158,9 @@ fn Game.pass_day(edit self, edit lines: List<Text>) -> Events {
 
 fn day_heading(day: Day, arrivals: [Arrival]) -> Text {
   if arrivals.is_empty() { return "== {date(day)}." }
-  "== {date(day)}. Arrived: {arrivals.map(ship => "{ship.name} from {ship.from.title}").join(", ")}."
+
+  ships = arrivals.map(ship => "{ship.name} from {ship.from.title}").join(", ")
+  wrapping
+    .at_spaces("== {date(day)}. Arrived: {ships}.", 76.0, text => F64(text.size))
+    .join("\n   ")
 }

@@ -216,3 +216,43 @@ test "a house that can pay may retire early, and its unsold cargo counts" {
   expect amounts[0] == game.house.cash and ending.contains("salt, sold at Aldermouth")
   expect amounts[..amounts.size - 1].sum() == amounts.last()
 }
+
+// The only lines that may have a number without a port and a date. None of them gives a price that
+// was seen in a market.
+const priceless = [
+  "Known to have sailed for it",
+  "Fresh prices from",
+  "in wages for",
+  "(holds ",
+  "takes your instructions",
+  "expect him on",
+  "== ",
+]
+
+const season = List.filled_by(200, day => date(day))
+
+fn has_place_and_date(line: Str) -> Bool {
+  atlas.Port.all.any(place => line.contains(place.title)) and season.any(day => line.contains(day))
+}
+
+test "every price that's shown has its place and its date" (seed: u16) {
+  var game = Game(seed), shown = ""
+  _ = game.play(["order petrel sail kes or hes to buy spice; buy spice", "send petrel 2000"])
+  while game.world.today < 120 {
+    shown.add("{game.trade_steadily()}\n")
+    for command in ["prices", "news", "news fennick", "fleet"] {
+      shown.add("{game.respond(command)}\n")
+    }
+  }
+
+  expect shown.contains("(price ") and shown.contains("Had word of")
+  for line in shown.lines().filter(line => line.bytes.any(it => it.is_digit())) {
+    words = line.words().list()
+    is_own_instruction = words[0].ends_with(".")
+    is_reconciliation = words.any(word => word.starts_with("+"))
+    expect has_place_and_date(line)
+      or is_own_instruction
+      or is_reconciliation
+      or priceless.any(phrase => line.contains(phrase))
+  }
+}

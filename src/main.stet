@@ -2,6 +2,7 @@ import cli
 import io
 import system
 import ./game { Game }
+import ./guide
 
 // Old News from Port, a sea trading game. Type help once it starts.
 data Options {
@@ -10,17 +11,19 @@ data Options {
 
 Options is cli.Cli
 
-fn play(edit game: Game) {
+fn play(seed: Int) {
+  var game = Game(seed)
+  Console.print(guide.welcome(seed))
   while not game.is_over {
     Console.print("\n{game.prompt()}")
     line = io.read_stdin_line(system.no_limit) else return
-    Console.print(game.respond(line.utf8_lossy()))
+    if not line.trim().is_empty() { Console.print(game.respond(line.utf8_lossy())) }
   }
 }
 
 fn main() -> u8 {
   options = cli.read<Options>("old-news") catch e { return cli.report(e) }
-  var game = Game(options.seed else u32(Random.below(1_000_000)))
-  play(edit game) catch e { return io.report(1, "old-news: {e}") }
+  seed = options.seed else u32(Random.below(1_000_000))
+  play(seed) catch e { return io.report(1, "old-news: {e}") }
   0
 }

@@ -26,3 +26,12 @@ test "a seed repeats a game, and another seed gives another" with scenarios {
     expect run_command("--seed 8", input: input) != first
   })
 }
+
+test "the voyage that the welcome suggests can be typed as it's written" with scenarios {
+  suggested = guide.welcome(1).lines().filter(line => line.starts_with("  ")).join("\n")
+  scenarios.run(main, autostart: false, () => {
+    ran = run_command("--seed 1", input: "{suggested}\nwait 30\n")
+    expect ran.stdout.contains("expect him on 12 Mar.")
+    expect ran.stdout.contains("Captain Sable's account of the Wren's voyage:")
+  })
+}

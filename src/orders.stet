@@ -1,5 +1,5 @@
 // A captain's written instructions, and how they're read and written.
-import ./atlas { Good, Port }
+import ./atlas { Good, Port, home, sailing_days }
 import ./market { Price }
 import ./words { Mistake, read_good, read_number, read_port }
 
@@ -22,10 +22,10 @@ pub data Choice { ports: List<Port>, side: Side, good: Good } where ports.size >
 pub type Instruction = trade(Trade) | sail(Port) | choose(Choice)
 
 pub const forms = """
-  sail PORT
-  sail PORT or PORT to buy|sell GOOD
-  buy [LOTS] GOOD [max PRICE] [else PORT [max PRICE|any]]...
-  sell [LOTS] GOOD [min PRICE] [else PORT [min PRICE|any]]...
+    sail PORT
+    sail PORT or PORT... to buy|sell GOOD
+    buy [LOTS] GOOD [max PRICE] [else PORT [max PRICE|any]]...
+    sell [LOTS] GOOD [min PRICE] [else PORT [min PRICE|any]]...
   """
 
 fn unreadable() -> Mistake {
@@ -119,4 +119,22 @@ pub fn listing(instructions: [Instruction]) -> Text {
   var text = ""
   for index, instruction in instructions { text.add("  {index + 1}. {instruction.text()}\n") }
   text + "  Then come home."
+}
+
+// How long the ship would be at sea in fair weather, with no fallback, and taking the first port of
+// each choice.
+pub fn planned_days(instructions: [Instruction]) -> Size {
+  var here = home, days = 0
+  for instruction in instructions {
+    next = match instruction {
+      :trade(_) => here
+      :sail(to) => to
+      :choose(choice) => choice.ports[0]
+    }
+
+    days += sailing_days(here, next)
+    here = next
+  }
+
+  days + sailing_days(here, home)
 }

@@ -1,0 +1,48 @@
+// What the player is told about how to play.
+import ./atlas
+import ./bank
+import ./calendar { date }
+import ./commands
+import ./orders
+
+pub fn welcome(seed: Int) -> Text {
+  """
+    OLD NEWS FROM PORT (seed {seed})
+
+    Your uncle has left you a counting house in {atlas.home.title}, three ships, and a
+    note for {bank.note.with_commas()} crowns that the bank will call in on {date(bank.due_day)}.
+
+    You never leave the house. Prices reach you only as fast as ships can carry
+    them, and everyone else has read the same letters. Once a captain has sailed,
+    he has nothing of yours to go by but what you wrote down.
+
+    Look at the prices, the news and the chart. Then try something like this:
+
+      order wren sail fennick; buy grain max 110
+      order wren sail corvessa; sell grain min 120 else dunmarrow min 100
+      send wren 3000
+      wait
+
+    Type help for the rest.
+    """
+}
+
+pub fn help() -> Text {
+  """
+    {commands.summary()}
+    Any command or name can be cut short, as in: o wr sail fen
+
+    A captain follows his instructions from first to last, and then comes home.
+    Write several on a line with ; between them.
+    {orders.forms}
+
+    With no LOTS, he buys all that he can, or sells all that he has. Each lot moves
+    the price against him by about 1%, and he stops at your limit. If it's the limit
+    that stops him, he takes the rest of the order to the next port after "else",
+    and carries on from there. A limit stands until you write another, or "any".
+    Given a choice of ports, he goes by the latest prices that have reached him.
+
+    Crews are paid when they get home. Have every ship back by {date(bank.due_day)}, or the bank
+    will charge {bank.daily_late_fee} crowns for each day that it's kept waiting.
+    """
+}
