@@ -2,5 +2,27 @@
 # Plays the built program, $PROGRAM, through a pipe.
 set -eu
 
-printf 'chart\nquit\n' | "$PROGRAM" > out
-grep -q '@ Aldermouth' out
+# A voyage, and then the rest of the season.
+"$PROGRAM" --seed 5 > out <<'END'
+order wren sail fennick; buy grain max 110
+order wren sail corvessa; sell grain min 120 else dunmarrow min 100
+send wren 3000
+wait 30
+wait 999
+END
+grep -q 'Corvessa    Fell back on Dunmarrow' out
+grep -q 'the voyage gained 2,893 crowns' out
+grep -q 'The books are closed on 31 Oct' out
+
+# Bytes that aren't text, and a last line with no ending.
+printf '\377\000 \033[2J\norder wren buy \303\251\nquit' | "$PROGRAM" > out
+grep -q 'walk away' out
+
+# Nothing limits the length of a captain's instructions. These keep him at sea for a century.
+{
+  printf 'order wren '
+  yes 'sail fen; buy 5 grain max 90; sail cor; sell grain;' | head -n 5000 | tr -d '\n'
+  printf '\nsend wren 9000\nwait 999999\nwait 999999\n'
+} | "$PROGRAM" --seed 1 > out
+grep -q "Captain Sable's account" out
+grep -q 'You are bankrupt' out
