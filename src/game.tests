@@ -69,9 +69,9 @@ fn number(word: Str) -> Int {
 }
 
 // Checks a printed account as a clerk would, from its words alone. `hold` is what the ship was
-// last known to carry. Returns what the voyage brought back to the strongbox.
-fn audit(printed: Str, purse: Int, edit hold: Map<Text, Int>) -> Int {
-  var got = Map<Text, Int>(), gave = Map<Text, Int>(), closing = Map<Text, Int>(), wages = 0
+// last known to carry. Returns the crowns that the captain handed over.
+fn audit(printed: Str, purse: Int, wages: Int, edit hold: Map<Text, Int>) -> Int {
+  var got = Map<Text, Int>(), gave = Map<Text, Int>(), closing = Map<Text, Int>()
   hold["crowns"] = purse
   for line in printed.lines() {
     match line.words().list() {
@@ -90,7 +90,7 @@ fn audit(printed: Str, purse: Int, edit hold: Map<Text, Int>) -> Int {
         closing[item] = number(home)
       }
       ["After", paid, "in", "wages", "for", _, _, "the", "voyage", outcome, crowns, ..] => {
-        wages = number(paid)
+        expect number(paid) == wages
         expect closing["crowns"] - purse - wages
           == number(crowns) * if outcome == "lost" { -1 } else { 1 }
       }
@@ -101,21 +101,24 @@ fn audit(printed: Str, purse: Int, edit hold: Map<Text, Int>) -> Int {
   expect got.all((item, _) => closing.has(item))
     and hold.all((item, lots) => lots == 0 or closing.has(item))
   hold = closing
-  hold["crowns"] - wages
+  hold["crowns"]
 }
 
 type Letter = List<orders.Instruction> where 1 <= it.size <= 4
 type Voyages = List<(Letter, u16)> where it.size <= 4
 
 test "the printed accounts add up, and agree with the strongbox" (ship: Ship, voyages: Voyages) {
+  set_time_limit(120s)
   var game = Game(1), cash = 9000, hold = Map<Text, Int>()
   for (letter, wish) in voyages {
     purse = Int(wish).clamp(0, max(cash, 0))
     text = letter.map(it => it.text()).join("; ")
     _ = game.play(["order {ship} buy 5 salt; {text}; sell 2 salt", "send {ship} {purse}"])
+    sent_on = game.world.today
     while game.house.berth(ship).away is not none { _ = game.respond("wait") }
 
-    cash += audit(game.respond("account {ship}"), purse, edit hold) - purse
+    wages = (game.world.today - sent_on) * [36, 26, 18][Int(ship)]
+    cash += audit(game.respond("account {ship}"), purse, wages, edit hold) - purse - wages
     expect game.prompt().contains("Strongbox: {cash.with_commas()} crowns")
   }
 }
@@ -255,4 +258,15 @@ test "every price that's shown has its place and its date" (seed: u16) {
       or is_reconciliation
       or priceless.any(phrase => line.contains(phrase))
   }
+}
+
+test "looking at things, or a mistake, changes nothing" {
+  var game = Game(1), untouched = Game(1)
+  for line in [
+    "help", "prices", "news", "news jorrow", "chart jor", "fleet", "account wren", "", "send",
+  ] {
+    expect not game.respond(line).is_empty()
+  }
+
+  expect game.play(["wait 30", "prices"]) == untouched.play(["wait 30", "prices"])
 }

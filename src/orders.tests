@@ -2,6 +2,7 @@ fn reworded(text: Str) -> Text { parse_all(text).map(it => it.text()).join("; ")
 
 test reworded {
   "sail to fen"                    => "sail Fennick"
+  "sail to c or d to buy wine"     => "sail Corvessa or Dunmarrow to buy wine"
   "sail home;; buy wool;"          => "sail Aldermouth; buy all wool"
   "buy 20 g max 90"                => "buy 20 grain max 90"
   "sell all wine min 1,200"        => "sell all wine min 1200"
@@ -32,6 +33,8 @@ test "an instruction that's unclear is refused, and not guessed at" {
     "sail fennick to sell grain",
     "sail fennick or to sell grain",
     "sail fennick or jorrow",
+    "sail fennick or jorrow to sell",
+    "sail fennick or jorrow to eat grain",
     "sail fennick; dance",
   )
 

@@ -1,6 +1,6 @@
 // A captain carrying out his instructions. He sees only the market that he's in, and its news.
 import ./account { Account, Cargo, Deed, Entry, Step, Stop }
-import ./atlas { Port, Ship, home, sailing_days }
+import ./atlas { Good, Port, Ship, home, sailing_days }
 import ./calendar { Day }
 import ./market { Deal, Market, Price, next_ask, next_bid }
 import ./news { News, Quote }
@@ -106,10 +106,15 @@ fn Voyage.follow_line(edit self, edit market: Market, news: News) {
 fn sell(
   edit market: Market,
   account: Account,
-  good: atlas.Good,
+  good: Good,
   lots: Int?,
   floor: Price?,
 ) -> (Deal, Stop) {
+  // Only the price keeps him from selling all that was asked for and is aboard.
+  spec asked = min(lots else account.aboard(good), account.aboard(good))
+  claim result.0.lots <= asked
+    and result.1 == if result.0.lots == asked { :finished } else { :price }
+
   offered = Size(min(account.aboard(good), lots else account.aboard(good)))
   deal = market.sell(good, offered, floor else 1)
   (deal, if deal.lots == offered { :finished } else { :price })
@@ -118,10 +123,19 @@ fn sell(
 fn buy(
   edit market: Market,
   account: Account,
-  good: atlas.Good,
+  good: Good,
   lots: Int?,
   limit: Price?,
 ) -> (Deal, Stop) {
+  // Whatever reason he gives for stopping is true.
+  claim result.0.lots <= (lots else account.room())
+  claim match result.1 {
+    :finished => result.0.lots == (lots else account.room())
+    :hold => result.0.lots == account.room()
+    :purse => account.cash - result.0.crowns < next_ask(result.0.price_after)
+    :price => next_ask(result.0.price_after) > (limit else Int.max_value())
+  }
+
   wanted = lots else account.room()
   ceiling = limit else Int.max_value()
   deal = market.buy(good, Size(min(wanted, account.room())), ceiling, account.cash)

@@ -1,5 +1,3 @@
-import ./atlas { Good }
-
 const empty: Cargo = [0; 6]
 const thirty_grain: Cargo = [30, 0, 0, 0, 0, 0]
 
