@@ -13,3 +13,17 @@ SPEC.md is a short brief. These are the readings that were chosen.
 4. At the end of a voyage, cash and cargo reconcile exactly: what went out, plus what came in, less what was paid or sold, is what comes home.
 5. Every sale pushes the local price down, whoever makes it.
 6. I retire solvent only if I can pay all that I owe.
+
+## Other rules
+- Each lot changes hands at the price that it moves the market to, so the first lot bought costs a little more than the price shown. A price never falls below 1 crown.
+- Prices drift back toward their usual level. A shortage lasts 30 to 50 days, or until cargoes bring the price to within a quarter of usual. A glut is two thirds of usual or less.
+- Weather can add up to three days to a crossing, and never shortens one. No ship is ever lost.
+- A ship that's sent begins the next morning. Every ship trades and sails on the day that it lands. Ships that land together trade in the order that they sailed.
+- A port keeps only the latest report from each port, and the latest letter from each captain. So a letter that's overtaken is never read, though the account has all that was in it.
+- Only a price limit sends a captain to a fallback, even for one lot. A full hold or an empty purse doesn't.
+- In a choice of ports, a tie goes to the one named first. A port with no news is passed over, unless none has any.
+- Cargo that's unsold stays aboard for the next voyage. When the books close, it's sold at home for what it fetches.
+- Wages run from the day that a ship is sent, and can overdraw the strongbox. A purse can't.
+- `wait` stops when a ship comes home or the note falls due. With no number, it also stops at word of a new shortage.
+- No ship may be sent on or after 31 October. The books close by themselves once that day has come and every ship is home.
+- Retiring early takes every ship at home, and the whole note in the strongbox.
