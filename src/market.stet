@@ -45,6 +45,7 @@ pub fn next_bid(price: Int) -> Int { price - 1 - price / 120 }
 pub fn Market.sell(edit self, good: Good, offered: Size, floor: Price) -> Deal {
   claim result.good == good and result.lots <= offered
   claim result.price_before == (old self).price(good) and result.price_after == @price(good)
+  claim is_sale(result, old @prices, @prices)
 
   // Every lot that's sold pushes the price down.
   claim @price(good) <= (old self).price(good) - result.lots
@@ -57,6 +58,8 @@ pub fn Market.sell(edit self, good: Good, offered: Size, floor: Price) -> Deal {
   price_before = @price(good)
   var price = price_before, lots: Size = 0, crowns = 0
   while lots < offered and next_bid(price) >= floor {
+    invariant price == fallen(price_before, lots) and crowns == proceeds(price_before, lots)
+
     price = next_bid(price)
     lots += 1
     crowns += price
@@ -71,6 +74,7 @@ pub fn Market.buy(edit self, good: Good, wanted: Size, ceiling: Price, purse: In
 
   claim result.good == good and result.lots <= wanted and 0 <= result.crowns <= purse
   claim result.price_before == (old self).price(good) and result.price_after == @price(good)
+  claim is_purchase(result, old @prices, @prices)
   claim @price(good) >= (old self).price(good) + result.lots
 
   // No lot costs more than the ceiling, and only the ceiling or the purse cuts a purchase short.
@@ -81,6 +85,8 @@ pub fn Market.buy(edit self, good: Good, wanted: Size, ceiling: Price, purse: In
   price_before = @price(good)
   var price = price_before, lots: Size = 0, crowns = 0
   while lots < wanted and next_ask(price) <= min(ceiling, purse - crowns) {
+    invariant price == risen(price_before, lots) and crowns == cost(price_before, lots)
+
     price = next_ask(price)
     lots += 1
     crowns += price
@@ -127,4 +133,53 @@ fn Market.drift(edit self, good: Good, edit rng: random.Rng) {
 
   // Rounding at random keeps a small gap from lasting forever. A price never falls to nothing.
   @prices[Int(good)] = max(1, price + (hundredths + rng.below(100)).floor_div(100))
+}
+
+// The rest of this file says what a deal does to a market, for the claims of whoever trades in one.
+
+pub spec fn is_sale(deal: Deal, before: Prices, after: Prices) -> Bool {
+  is_only_change(deal, before, after)
+    and deal.price_after <= deal.price_before - deal.lots
+    and deal.price_after == fallen(deal.price_before, deal.lots)
+    and deal.crowns == proceeds(deal.price_before, deal.lots)
+}
+
+pub spec fn is_purchase(deal: Deal, before: Prices, after: Prices) -> Bool {
+  is_only_change(deal, before, after)
+    and deal.price_after >= deal.price_before + deal.lots
+    and deal.price_after == risen(deal.price_before, deal.lots)
+    and deal.crowns == cost(deal.price_before, deal.lots)
+}
+
+spec fn is_only_change(deal: Deal, before: Prices, after: Prices) -> Bool {
+  before[Int(deal.good)] == deal.price_before
+    and after[Int(deal.good)] == deal.price_after
+    and every other: Good {
+      other == deal.good or after[Int(other)] == before[Int(other)]
+    }
+}
+
+spec fn tick(price: Int) -> Int { 1 + price / 120 }
+
+// The price once that many lots have been sold.
+spec fn fallen(price: Int, lots: Int) -> Int {
+  if lots <= 0 { return price }
+  last = fallen(price, lots - 1)
+  last - tick(last)
+}
+
+// The price once that many lots have been bought.
+spec fn risen(price: Int, lots: Int) -> Int {
+  if lots <= 0 { return price }
+  last = risen(price, lots - 1)
+  last + tick(last)
+}
+
+// Each lot changes hands at the price that it moves the market to.
+spec fn proceeds(price: Int, lots: Int) -> Int {
+  if lots <= 0 { 0 } else { proceeds(price, lots - 1) + fallen(price, lots) }
+}
+
+spec fn cost(price: Int, lots: Int) -> Int {
+  if lots <= 0 { 0 } else { cost(price, lots - 1) + risen(price, lots) }
 }
