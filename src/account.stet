@@ -62,6 +62,14 @@ pub fn Account.room(self) -> Size { @ship.hold - lots_in(@cargo) }
 pub fn Account.crowns(self, side: Side) -> Int { @entries.sum(it => it.crowns(side)) }
 pub fn Account.lots(self, side: Side, good: Good) -> Int { @entries.sum(it => it.lots(side, good)) }
 
+// It's the same voyage, and nothing that had been written has been changed.
+pub spec fn Account.is_sequel_to(self, earlier: Account) -> Bool {
+  @ship == earlier.ship
+    and @cash_out == earlier.cash_out
+    and @cargo_out == earlier.cargo_out
+    and earlier.entries.is_prefix_of(@entries)
+}
+
 pub fn Account.enter(edit self, take entry: Entry) {
   proved require match entry.deed {
     :traded(:buy, deal, _) => deal.crowns <= @cash and deal.lots <= @room()

@@ -2,7 +2,7 @@
 import ./account { Account, Cargo, Deed, Entry, Step, Stop }
 import ./atlas { Good, Port, Ship, home, sailing_days }
 import ./calendar { Day }
-import ./market { Deal, Market, Price, next_ask, next_bid }
+import ./market { Deal, Market, Price, Prices, is_purchase, is_sale, next_ask, next_bid }
 import ./news { News, Quote }
 import ./orders { Choice, Instruction, Side, Trade }
 
@@ -48,11 +48,19 @@ pub fn Voyage.call_at(edit self, edit market: Market, news: News) -> Port? {
 
   claim market.place == old market.place and @orders == old @orders
   claim if result is some(to) { to == @bound_for and to != market.place }
+  claim @account.is_sequel_to(old @account)
+
+  // Each new entry has today's date and this port's name, and its deal is just what happened here.
+  spec written = (old @account).entries.size
+  claim tells_of(@account.entries[written..], old market.prices, market.prices, news)
 
   // A voyage only ends at home, once every line has been carried out.
   claim if result is none { @step.line == @orders.size and market.place == home }
 
   while @step.line < @orders.size {
+    invariant @account.is_sequel_to(old @account)
+    invariant tells_of(@account.entries[written..], old market.prices, market.prices, news)
+
     @follow_line(edit market, news)
     if @bound_for != market.place { return @bound_for }
   }
@@ -66,6 +74,11 @@ fn Voyage.follow_line(edit self, edit market: Market, news: News) {
     and news.place == @bound_for
 
   claim market.place == old market.place and @orders == old @orders
+  claim @account.is_sequel_to(old @account)
+  claim @account.entries.size == (old @account).entries.size + 1
+  claim @account.entries.last() is some(entry)
+    and is_true_entry(entry, old market.prices, news)
+    and market.prices == prices_left_by(entry, old market.prices)
 
   here = market.place
   var deed = Deed.sailed, next = here, next_step = Step { line: @step.line + 1, fallback: 0 }
@@ -246,4 +259,32 @@ spec fn keeps_limit(side: Side, deal: Deal, stop: Stop, limit: Price?) -> Bool {
 
 spec fn has_arrived(quote: Quote, place: Port, day: Day) -> Bool {
   quote.day + sailing_days(quote.place, place) <= day
+}
+
+// The entries are a true record of a day's business, which took the prices from `before` to
+// `after`.
+spec fn tells_of(entries: [Entry], before: Prices, after: Prices, news: News) -> Bool {
+  after == prices_after(entries, before) and every at, entry in entries {
+    is_true_entry(entry, prices_after(entries[..at], before), news)
+  }
+}
+
+spec fn is_true_entry(entry: Entry, prices: Prices, news: News) -> Bool {
+  if entry.day != news.day or entry.place != news.place { return false }
+  match entry.deed {
+    :traded(:buy, deal, _) => is_purchase(deal, prices, prices_left_by(entry, prices))
+    :traded(:sell, deal, _) => is_sale(deal, prices, prices_left_by(entry, prices))
+    :sailed | :chose(_) => true
+  }
+}
+
+spec fn prices_after(entries: [Entry], opening: Prices) -> Prices {
+  last = entries.last() else return opening
+  prices_left_by(last, prices_after(entries[..entries.size - 1], opening))
+}
+
+spec fn prices_left_by(entry: Entry, before: Prices) -> Prices {
+  var prices = before
+  if entry.deed is :traded(_, deal, _) { prices[Int(deal.good)] = deal.price_after }
+  prices
 }
