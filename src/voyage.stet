@@ -50,16 +50,17 @@ pub fn Voyage.call_at(edit self, edit market: Market, news: News) -> Port? {
   claim if result is some(to) { to == @bound_for and to != market.place }
   claim @account.is_sequel_to(old @account)
 
-  // Each new entry has today's date and this port's name, and its deal is just what happened here.
+  // Each new entry has today's date and this port's name. Its deal is just what happened to this
+  // market, and its choice weighs just what's known here.
   spec written = (old @account).entries.size
-  claim tells_of(@account.entries[written..], old market.prices, market.prices, news)
+  claim tells_of(@orders, @account.entries[written..], old market.prices, market.prices, news)
 
   // A voyage only ends at home, once every line has been carried out.
   claim if result is none { @step.line == @orders.size and market.place == home }
 
   while @step.line < @orders.size {
     invariant @account.is_sequel_to(old @account)
-    invariant tells_of(@account.entries[written..], old market.prices, market.prices, news)
+    invariant tells_of(@orders, @account.entries[written..], old market.prices, market.prices, news)
 
     @follow_line(edit market, news)
     if @bound_for != market.place { return @bound_for }
@@ -77,7 +78,7 @@ fn Voyage.follow_line(edit self, edit market: Market, news: News) {
   claim @account.is_sequel_to(old @account)
   claim @account.entries.size == (old @account).entries.size + 1
   claim @account.entries.last() is some(entry)
-    and is_true_entry(entry, old market.prices, news)
+    and is_true_entry(@orders, entry, old market.prices, news)
     and market.prices == prices_left_by(entry, old market.prices)
 
   here = market.place
@@ -169,6 +170,7 @@ fn buy(
 fn known_prices(choice: Choice, market: Market, news: News) -> List<Quote> {
   proved require market.place == news.place
 
+  claim result == word_of(choice, market.prices, news)
   claim every quote in result {
     choice.ports.has(quote.place) and has_arrived(quote, news.place, news.day)
   }
@@ -192,6 +194,8 @@ fn known_prices(choice: Choice, market: Market, news: News) -> List<Quote> {
 
 // A tie goes to the port that's named first, and so does a choice with no news to go by.
 fn best_port(choice: Choice, quotes: [Quote]) -> Port {
+  claim is_best_choice(choice, quotes, result)
+
   best = quotes.min_by(quote => if choice.side == :buy { Int(quote.price) } else { -quote.price })
   best?.place else choice.ports[0]
 }
@@ -226,6 +230,7 @@ spec fn obeys(instruction: Instruction, entry: Entry) -> Bool {
     (:sail(to), :sailed) => entry.next == to
     (:choose(choice), :chose(weighed)) => {
       choice.ports.has(entry.next)
+        and is_best_choice(choice, weighed, entry.next)
         and every quote in weighed { has_arrived(quote, entry.place, entry.day) }
     }
     (:trade(trade), :traded(side, deal, stop)) => {
@@ -237,6 +242,23 @@ spec fn obeys(instruction: Instruction, entry: Entry) -> Bool {
       entry.next == next and keeps_limit(side, deal, stop, limit)
     }
     else => false
+  }
+}
+
+// No port that was weighed has a better price, and none that was named earlier has as good a one.
+spec fn is_best_choice(choice: Choice, weighed: [Quote], chosen: Port) -> Bool {
+  if weighed.is_empty() { return chosen == choice.ports[0] }
+  any at, best in weighed {
+    best.place == chosen
+      and every other in weighed { not is_better(choice.side, other, best) }
+      and every earlier in weighed[..at] { is_better(choice.side, best, earlier) }
+  }
+}
+
+spec fn is_better(side: Side, quote: Quote, other: Quote) -> Bool {
+  match side {
+    :buy => quote.price < other.price
+    :sell => quote.price > other.price
   }
 }
 
@@ -263,19 +285,43 @@ spec fn has_arrived(quote: Quote, place: Port, day: Day) -> Bool {
 
 // The entries are a true record of a day's business, which took the prices from `before` to
 // `after`.
-spec fn tells_of(entries: [Entry], before: Prices, after: Prices, news: News) -> Bool {
+spec fn tells_of(
+  orders: [Instruction],
+  entries: [Entry],
+  before: Prices,
+  after: Prices,
+  news: News,
+) -> Bool {
   after == prices_after(entries, before) and every at, entry in entries {
-    is_true_entry(entry, prices_after(entries[..at], before), news)
+    is_true_entry(orders, entry, prices_after(entries[..at], before), news)
   }
 }
 
-spec fn is_true_entry(entry: Entry, prices: Prices, news: News) -> Bool {
+spec fn is_true_entry(orders: [Instruction], entry: Entry, prices: Prices, news: News) -> Bool {
   if entry.day != news.day or entry.place != news.place { return false }
   match entry.deed {
     :traded(:buy, deal, _) => is_purchase(deal, prices, prices_left_by(entry, prices))
     :traded(:sell, deal, _) => is_sale(deal, prices, prices_left_by(entry, prices))
-    :sailed | :chose(_) => true
+    :chose(weighed) => {
+      orders.get(entry.step.line) is some(:choose(choice))
+        and weighed == word_of(choice, prices, news)
+    }
+    :sailed => true
   }
+}
+
+// The latest price from each of the choice's ports of which there's any word, in the order named.
+spec fn word_of(choice: Choice, prices: Prices, news: News) -> [Quote] {
+  choice.ports.filter_map(place => latest_quote(place, choice.good, prices, news))
+}
+
+spec fn latest_quote(place: Port, good: Good, prices: Prices, news: News) -> Quote? {
+  if place == news.place {
+    return Quote { good, price: prices[Int(good)], place, day: news.day }
+  }
+
+  report = try news.reports.get(place)
+  Quote { good, price: report.prices[Int(good)], place, day: report.day }
 }
 
 spec fn prices_after(entries: [Entry], opening: Prices) -> Prices {
