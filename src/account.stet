@@ -94,3 +94,24 @@ pub fn Account.enter(edit self, take entry: Entry) {
 
   @entries.push(entry)
 }
+
+// What a ship sailed with, from which a claim can work out what it had at any point in its voyage.
+pub spec data Opening { hold: Int, cash: Int, cargo: Cargo }
+
+pub spec fn Account.opening(self) -> Opening {
+  Opening { hold: @ship.hold, cash: @cash_out, cargo: @cargo_out }
+}
+
+pub spec fn Opening.cash_after(self, entries: [Entry]) -> Int {
+  @cash + entries.sum(it => it.crowns(:sell)) - entries.sum(it => it.crowns(:buy))
+}
+
+pub spec fn Opening.aboard_after(self, entries: [Entry], good: Good) -> Int {
+  @cargo[Int(good)]
+    + entries.sum(it => it.lots(:buy, good))
+    - entries.sum(it => it.lots(:sell, good))
+}
+
+pub spec fn Opening.room_after(self, entries: [Entry]) -> Int {
+  @hold - Good.all.sum(good => @aboard_after(entries, good))
+}

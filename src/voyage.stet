@@ -1,5 +1,5 @@
 // A captain carrying out his instructions. He sees only the market that he's in, and its news.
-import ./account { Account, Cargo, Deed, Entry, Step, Stop }
+import ./account { Account, Cargo, Deed, Entry, Opening, Step, Stop }
 import ./atlas { Good, Port, Ship, home, sailing_days }
 import ./calendar { Day }
 import ./market { Deal, Market, Price, Prices, is_purchase, is_sale, next_ask, next_bid }
@@ -28,6 +28,15 @@ pub type Voyage {
   }
 
   claim (@step, @bound_for) == position_after(@orders, @account.entries, @account.entries.size)
+
+  // A line trades the lots that it names, over its port and its fallbacks. If it trades fewer, the
+  // reason that's given is true.
+  claim every at, entry in @account.entries {
+    fills_order(@orders[entry.step.line], entry, @account.opening(), @account.entries[..at + 1])
+  }
+
+  claim @lots_traded == lots_under(@step.line, @account.entries)
+  claim every entry in @account.entries { entry.step.line <= @step.line }
 
 pub fn Voyage.new(ship: Ship, instructions: [Instruction], purse: Size, cargo: Cargo) -> Voyage {
   require account.lots_in(cargo) <= ship.hold
@@ -243,6 +252,50 @@ spec fn obeys(instruction: Instruction, entry: Entry) -> Bool {
     }
     else => false
   }
+}
+
+// `so_far` is the account's entries, as far as this one.
+spec fn fills_order(
+  instruction: Instruction,
+  entry: Entry,
+  opening: Opening,
+  so_far: [Entry],
+) -> Bool {
+  (:trade(trade), :traded(_, deal, stop)) = (instruction, entry.deed) else return true
+  traded = lots_under(entry.step.line, so_far)
+  if trade.lots is some(named) and traded >= named { return traded == named and stop == :finished }
+
+  match trade.side {
+    :sell => {
+      if opening.aboard_after(so_far, trade.good) == 0 { return stop == :finished }
+      stop == :price and next_bid(deal.price_after) < (limit_at(trade, entry.step) else 1)
+    }
+    :buy => {
+      if opening.room_after(so_far) == 0 {
+        return stop == if trade.lots is none { :finished } else { :hold }
+      }
+
+      ask = next_ask(deal.price_after)
+      cash = opening.cash_after(so_far)
+      if limit_at(trade, entry.step) is some(limit) and ask > limit and cash >= limit {
+        stop == :price
+      } else {
+        stop == :purse and cash < ask
+      }
+    }
+  }
+}
+
+spec fn lots_under(line: Int, entries: [Entry]) -> Int {
+  entries.sum(it => if it.step.line == line and it.deed is :traded(_, deal, _) {
+    Int(deal.lots)
+  } else {
+    0
+  })
+}
+
+spec fn limit_at(trade: Trade, step: Step) -> Price? {
+  if step.fallback == 0 { trade.limit } else { trade.fallbacks.get(step.fallback - 1)?.limit }
 }
 
 // No port that was weighed has a better price, and none that was named earlier has as good a one.

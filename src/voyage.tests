@@ -95,3 +95,13 @@ test "an order for more lots than any ship could hold just fills the hold" {
   expect story("buy 72057594037927937 salt", purse: 9000)
     == "aldermouth: buy 40 (hold), to aldermouth"
 }
+
+// Salt is usually 49 at Brinewick, so that market has taken all that it will after 48 lots.
+test "a market that will take no more stops a sale, as a limit would" {
+  var voyage =
+    Voyage(:marigold, orders.parse_all("sail bri; sell salt else fen"), 0, [0, 50, 0, 0, 0, 0])
+  var quay = Market(home), brinewick = Market(:brinewick)
+  expect voyage.call_at(edit quay, News(home)) == :brinewick
+  expect voyage.call_at(edit brinewick, News(:brinewick)) == :fennick
+  expect brinewick.price(:salt) == 1 and voyage.account.aboard(:salt) == 2
+}
