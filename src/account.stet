@@ -78,6 +78,8 @@ pub fn Account.enter(edit self, take entry: Entry) {
   }
 
   claim @entries == old @entries + [old entry]
+  claim @cash == @opening().cash_after(@entries) and @room() == @opening().room_after(@entries)
+  claim every good: Good { @aboard(good) == @opening().aboard_after(@entries, good) }
   claim @ship == old @ship and @cash_out == old @cash_out and @cargo_out == old @cargo_out
 
   match entry.deed {
@@ -103,15 +105,18 @@ pub spec fn Account.opening(self) -> Opening {
 }
 
 pub spec fn Opening.cash_after(self, entries: [Entry]) -> Int {
+  opaque
   @cash + entries.sum(it => it.crowns(:sell)) - entries.sum(it => it.crowns(:buy))
 }
 
 pub spec fn Opening.aboard_after(self, entries: [Entry], good: Good) -> Int {
+  opaque
   @cargo[Int(good)]
     + entries.sum(it => it.lots(:buy, good))
     - entries.sum(it => it.lots(:sell, good))
 }
 
 pub spec fn Opening.room_after(self, entries: [Entry]) -> Int {
+  opaque
   @hold - Good.all.sum(good => @aboard_after(entries, good))
 }

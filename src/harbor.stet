@@ -3,7 +3,7 @@
 import random
 import ./account { Account }
 import ./atlas { Good, Port }
-import ./market { Deal, Market }
+import ./market { Deal, Market, is_felt }
 import ./news { Clearance, News, Passage }
 import ./rivals { Rival }
 import ./voyage { Voyage }
@@ -63,6 +63,13 @@ pub fn Harbor.run_day(edit self, take arrivals: List<Vessel>) -> Tide {
 // Returns the port that the ship will sail for, or none if its voyage is over.
 fn Harbor.do_business(edit self, edit vessel: Vessel) -> Port? {
   claim @news.place == old @news.place and @news.day == old @news.day
+  claim every good: Good {
+    is_felt(
+      (old @market).price(good),
+      @market.price(good),
+      aboard(vessel, good) - aboard(old vessel, good),
+    )
+  }
 
   match edit vessel.business {
     :packet(round) => next_call(round, @news.place)
@@ -110,3 +117,11 @@ table delay_for(roll: Int) -> Size {
 }
 
 fn weather_delay(edit rng: random.Rng) -> Size { delay_for(rng.below(20)) }
+
+spec fn aboard(vessel: Vessel, good: Good) -> Int {
+  match vessel.business {
+    :packet(_) => 0
+    :rival(rival) => rival.aboard(good)
+    :ours(voyage) => voyage.account.aboard(good)
+  }
+}

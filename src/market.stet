@@ -46,6 +46,7 @@ pub fn Market.sell(edit self, good: Good, offered: Size, floor: Price) -> Deal {
   claim result.good == good and result.lots <= offered
   claim result.price_before == (old self).price(good) and result.price_after == @price(good)
   claim is_sale(result, old @prices, @prices)
+  claim depth(@price(good)) == depth((old self).price(good)) - result.lots
 
   // Every lot that's sold pushes the price down.
   claim @price(good) <= (old self).price(good) - result.lots
@@ -59,6 +60,7 @@ pub fn Market.sell(edit self, good: Good, offered: Size, floor: Price) -> Deal {
   var price = price_before, lots: Size = 0, crowns = 0
   while lots < offered and next_bid(price) >= floor {
     invariant price == fallen(price_before, lots) and crowns == proceeds(price_before, lots)
+    invariant depth(price) == depth(price_before) - lots
 
     price = next_bid(price)
     lots += 1
@@ -75,6 +77,7 @@ pub fn Market.buy(edit self, good: Good, wanted: Size, ceiling: Price, purse: In
   claim result.good == good and result.lots <= wanted and 0 <= result.crowns <= purse
   claim result.price_before == (old self).price(good) and result.price_after == @price(good)
   claim is_purchase(result, old @prices, @prices)
+  claim depth(@price(good)) <= depth((old self).price(good)) + result.lots
   claim @price(good) >= (old self).price(good) + result.lots
 
   // No lot costs more than the ceiling, and only the ceiling or the purse cuts a purchase short.
@@ -86,6 +89,9 @@ pub fn Market.buy(edit self, good: Good, wanted: Size, ceiling: Price, purse: In
   var price = price_before, lots: Size = 0, crowns = 0
   while lots < wanted and next_ask(price) <= min(ceiling, purse - crowns) {
     invariant price == risen(price_before, lots) and crowns == cost(price_before, lots)
+    invariant depth(price) <= depth(price_before) + lots
+
+    proof deeper_is_dearer(next_ask(price) - tick(next_ask(price)), price)
 
     price = next_ask(price)
     lots += 1
@@ -182,4 +188,39 @@ spec fn proceeds(price: Int, lots: Int) -> Int {
 
 spec fn cost(price: Int, lots: Int) -> Int {
   if lots <= 0 { 0 } else { cost(price, lots - 1) + risen(price, lots) }
+}
+
+// How many lots a market would take, from this price, before it fell to 1 crown. Each lot that's
+// sold uses up one, and each that's bought gives back one at most. So this adds up over any mix of
+// trades, as the price itself doesn't.
+pub spec fn depth(price: Int) -> Int {
+  opaque
+
+  claim result >= 0
+
+  if price <= 1 { 0 } else { 1 + depth(price - tick(price)) }
+}
+
+pub proof fn deeper_is_dearer(low: Int, high: Int) {
+  claim if low <= high { depth(low) <= depth(high) }
+
+  if 1 < low <= high { deeper_is_dearer(low - tick(low), high - tick(high)) }
+}
+
+// A ship's trading changed its cargo of the good by `loaded`, and the price from `before` to
+// `after`.
+pub spec fn is_felt(before: Int, after: Int, loaded: Int) -> Bool {
+  depth(after) <= depth(before) + loaded
+}
+
+// Whoever leaves more lots than he takes away leaves the price lower, by a crown or more for each.
+pub proof fn landing_lowers_the_price(before: Int, after: Int, landed: Int) {
+  require landed > 0 and is_felt(before, after, -landed)
+  claim after <= before - landed
+
+  if landed > 1 {
+    landing_lowers_the_price(before - tick(before), after, landed - 1)
+  }
+
+  deeper_is_dearer(before, after)
 }

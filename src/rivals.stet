@@ -2,11 +2,15 @@
 // everyone else has read it too.
 import random
 import ./atlas { Good, Port, sailing_days }
-import ./market { Market, Price }
+import ./market { Market, Price, is_felt }
 import ./news { News }
 
 pub data Cargo { good: Good, lots: Size }
 pub data Rival { cargo: Cargo? = none }
+
+pub fn Rival.aboard(self, good: Good) -> Size {
+  if @cargo is some(cargo) and cargo.good == good { cargo.lots } else { 0 }
+}
 
 // What a merchant will risk on one cargo. Talk of a shortage makes anyone bold.
 table Stake | lots: Size | crowns: Size {
@@ -19,6 +23,11 @@ data Venture { good: Good, to: Port, rumored_price: Price, stake: Stake }
 // Sells the cargo, loads another, and returns the port to sail for.
 pub fn Rival.trade(edit self, edit market: Market, news: News, edit rng: random.Rng) -> Port {
   claim market.place == old market.place
+
+  // No lot leaves the ship but by a sale that this market feels.
+  claim every good: Good {
+    is_felt((old market).price(good), market.price(good), @aboard(good) - (old self).aboard(good))
+  }
 
   if @cargo.take() is some(cargo) {
     // Having come all this way, a merchant takes a heavy loss before hawking the rest next door.

@@ -2,7 +2,7 @@
 import ./account { Account, Cargo, Deed, Entry, Opening, Step, Stop }
 import ./atlas { Good, Port, Ship, home, sailing_days }
 import ./calendar { Day }
-import ./market { Deal, Market, Price, Prices, is_purchase, is_sale, next_ask, next_bid }
+import ./market { Deal, Market, Price, Prices, is_felt, is_purchase, is_sale, next_ask, next_bid }
 import ./news { News, Quote }
 import ./orders { Choice, Instruction, Side, Trade }
 
@@ -64,6 +64,15 @@ pub fn Voyage.call_at(edit self, edit market: Market, news: News) -> Port? {
   spec written = (old @account).entries.size
   claim tells_of(@orders, @account.entries[written..], old market.prices, market.prices, news)
 
+  // No lot leaves the ship but by a sale that this market feels.
+  claim every good: Good {
+    is_felt(
+      (old market).price(good),
+      market.price(good),
+      @account.aboard(good) - (old @account).aboard(good),
+    )
+  }
+
   // A voyage only ends at home, once every line has been carried out.
   claim if result is none { @step.line == @orders.size and market.place == home }
 
@@ -89,6 +98,13 @@ fn Voyage.follow_line(edit self, edit market: Market, news: News) {
   claim @account.entries.last() is some(entry)
     and is_true_entry(@orders, entry, old market.prices, news)
     and market.prices == prices_left_by(entry, old market.prices)
+  claim every good: Good {
+    is_felt(
+      (old market).price(good),
+      market.price(good),
+      @account.aboard(good) - (old @account).aboard(good),
+    )
+  }
 
   here = market.place
   var deed = Deed.sailed, next = here, next_step = Step { line: @step.line + 1, fallback: 0 }
@@ -137,6 +153,7 @@ fn sell(
   spec asked = min(lots else account.aboard(good), account.aboard(good))
   claim result.0.lots <= asked
     and result.1 == if result.0.lots == asked { :finished } else { :price }
+  claim keeps_limit(:sell, result.0, result.1, floor)
 
   offered = Size(min(account.aboard(good), lots else account.aboard(good)))
   deal = market.sell(good, offered, floor else 1)
@@ -158,6 +175,8 @@ fn buy(
     :purse => account.cash - result.0.crowns < next_ask(result.0.price_after)
     :price => next_ask(result.0.price_after) > (limit else Int.max_value())
   }
+
+  claim keeps_limit(:buy, result.0, result.1, limit)
 
   wanted = lots else account.room()
   ceiling = limit else Int.max_value()
@@ -300,6 +319,7 @@ spec fn limit_at(trade: Trade, step: Step) -> Price? {
 
 // No port that was weighed has a better price, and none that was named earlier has as good a one.
 spec fn is_best_choice(choice: Choice, weighed: [Quote], chosen: Port) -> Bool {
+  opaque
   if weighed.is_empty() { return chosen == choice.ports[0] }
   any at, best in weighed {
     best.place == chosen
@@ -317,6 +337,7 @@ spec fn is_better(side: Side, quote: Quote, other: Quote) -> Bool {
 
 // No lot is traded beyond the limit, and the limit is only blamed if the next lot would have been.
 spec fn keeps_limit(side: Side, deal: Deal, stop: Stop, limit: Price?) -> Bool {
+  opaque
   price = limit else return true
   match side {
     :buy => {
