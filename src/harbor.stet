@@ -3,7 +3,7 @@
 import random
 import ./account { Account }
 import ./atlas { Good, Port }
-import ./market { Deal, Market, is_felt }
+import ./market { Deal, Market, Prices, is_felt }
 import ./news { Clearance, News, Passage }
 import ./rivals { Rival }
 import ./voyage { Voyage }
@@ -37,19 +37,55 @@ pub fn Harbor.new(place: Port, seed: Int) -> Harbor {
 pub fn Harbor.run_day(edit self, take arrivals: List<Vessel>) -> Tide {
   claim @news.place == old @news.place and @news.day == old @news.day + 1
 
+  // The day's report has the prices at which the market closed.
+  claim @news.reports.get(@news.place) is some(own)
+    and own.day == @news.day
+    and own.prices == @market.prices
+
+  // If the day's ships leave more of a good than they take away, whoever's they are, it closes
+  // below its morning price, by a crown or more for each lot.
+  spec morning = (old self).next_morning_prices()
+  claim every good: Good {
+    landed = lots_among(old arrivals, good) - result.lots(good)
+    if landed > 0 { @market.price(good) <= morning[Int(good)] - landed }
+  }
+
+  // No ship is lost.
+  claim result.sailed.size + result.accounts.size == (old arrivals).size
+
   @news.pass_day()
   @market.pass_day(edit @rng)
   for vessel in arrivals { @news.receive(vessel.passage) }
 
   var next_ports = List<Port?>()
-  for edit vessel in arrivals { next_ports.push(@do_business(edit vessel)) }
+  for at, edit vessel in arrivals {
+    invariant every good: Good {
+      is_felt(
+        morning[Int(good)],
+        @market.price(good),
+        lots_among(arrivals, good) - lots_among(old arrivals, good),
+      )
+    }
+
+    invariant next_ports.size == at
+    invariant every done in 0..at {
+      next_ports[done] is not none or arrivals[done].business is :ours(_)
+    }
+
+    next_ports.push(@do_business(edit vessel))
+  }
 
   // The mail is closed last, so that it tells of the day's trade.
   @cleared.retain(clearance => clearance.day + days_on_shipping_list > @news.day)
   @news.post_report(@market, @cleared)
 
   var tide = Tide {}
+  spec traded = arrivals
   for index, vessel in take arrivals {
+    invariant every good: Good { tide.lots(good) == lots_among(traded[..index], good) }
+
+    invariant tide.sailed.size + tide.accounts.size == index
+
     if next_ports[index] is some(to) {
       tide.sailed.push(Vessel { ..vessel, passage: @news.send(to, weather_delay(edit @rng)) })
     } else if vessel.business is :ours(voyage) {
@@ -63,6 +99,7 @@ pub fn Harbor.run_day(edit self, take arrivals: List<Vessel>) -> Tide {
 // Returns the port that the ship will sail for, or none if its voyage is over.
 fn Harbor.do_business(edit self, edit vessel: Vessel) -> Port? {
   claim @news.place == old @news.place and @news.day == old @news.day
+  claim result is not none or vessel.business is :ours(_)
   claim every good: Good {
     is_felt(
       (old @market).price(good),
@@ -124,4 +161,17 @@ spec fn aboard(vessel: Vessel, good: Good) -> Int {
     :rival(rival) => rival.aboard(good)
     :ours(voyage) => voyage.account.aboard(good)
   }
+}
+
+spec fn lots_among(vessels: [Vessel], good: Good) -> Int { vessels.sum(it => aboard(it, good)) }
+
+spec fn Tide.lots(self, good: Good) -> Int {
+  lots_among(@sailed, good) + @accounts.sum(account => account.aboard(good))
+}
+
+// The prices that the next day will open with, before any ship has traded.
+fn Harbor.next_morning_prices(self) -> Prices {
+  var market = copy @market, rng = copy @rng
+  market.pass_day(edit rng)
+  market.prices
 }

@@ -201,7 +201,7 @@ pub spec fn depth(price: Int) -> Int {
   if price <= 1 { 0 } else { 1 + depth(price - tick(price)) }
 }
 
-pub proof fn deeper_is_dearer(low: Int, high: Int) {
+proof fn deeper_is_dearer(low: Int, high: Int) {
   claim if low <= high { depth(low) <= depth(high) }
 
   if 1 < low <= high { deeper_is_dearer(low - tick(low), high - tick(high)) }
@@ -214,12 +214,12 @@ pub spec fn is_felt(before: Int, after: Int, loaded: Int) -> Bool {
 }
 
 // Whoever leaves more lots than he takes away leaves the price lower, by a crown or more for each.
-pub proof fn landing_lowers_the_price(before: Int, after: Int, landed: Int) {
-  require landed > 0 and is_felt(before, after, -landed)
-  claim after <= before - landed
+pub proof fn landing_lowers_the_price(before: Int, after: Int, loaded: Int) {
+  about is_felt(before, after, loaded)
+  claim if loaded < 0 and is_felt(before, after, loaded) { after <= before + loaded }
 
-  if landed > 1 {
-    landing_lowers_the_price(before - tick(before), after, landed - 1)
+  if loaded < -1 {
+    landing_lowers_the_price(before - tick(before), after, loaded + 1)
   }
 
   deeper_is_dearer(before, after)
