@@ -1,4 +1,5 @@
 import ./orders
+import ./world
 
 // Types each line, and returns the answer to the last.
 fn Game.play(edit self, lines: [Str]) -> Text {
@@ -269,4 +270,88 @@ test "looking at things, or a mistake, changes nothing" {
   }
 
   expect game.play(["wait 30", "prices"]) == untouched.play(["wait 30", "prices"])
+}
+
+const looks = [
+  "prices", "news", "fleet", "account marigold", "account petrel", "account wren", "retire",
+  "chart",
+]
+
+// All that the player can see without letting a day go by.
+fn Game.look_around(edit self, place: atlas.Port) -> List<Text> {
+  var shown: List<Text> = [@prompt(), @respond("news {place}")]
+  for line in looks { shown.push(@respond(line)) }
+  shown
+}
+
+type Abroad = atlas.Port where it != atlas.home
+
+// Two games, in which one port has just been made to differ. The Wren is on her way to trade there,
+// the Petrel will choose by news of it, and the Marigold is making short trips.
+fn two_games(seed: Int, source: Abroad, via: atlas.Port) -> (Game, Game) {
+  var first = Game(seed)
+  _ = first.play([
+    "order wren buy 9 wool; sail {source}; sell wool min 160 else {via} any; buy 5 salt; sail lan",
+    "order petrel sail {via}; sail {source} or fen to buy grain; buy 9 grain max 120 else dun",
+    "order marigold buy 5 salt; sail dun; sell salt",
+    "send wren 3000",
+    "send petrel 2000",
+    "send marigold 900",
+    "wait 1",
+  ])
+
+  var second = copy first
+  world.alter(edit second.world, source, seed + 1)
+  (first, second)
+}
+
+test "the player is shown nothing of what happens in a port until a ship brings word" (
+  seed: u16,
+  source: Abroad,
+  via: atlas.Port,
+) {
+  var (first, second) = two_games(seed, source, via)
+  var word = world.Word(source, first.world.today)
+  loop {
+    expect first.look_around(source) == second.look_around(source)
+    resend = ["again marigold", "send marigold 900"]
+    expect first.play(resend[..]) == second.play(resend[..])
+
+    word.spread(first.world, second.world)
+    if word.has_reached(atlas.home) { break }
+
+    expect first.respond("wait 1") == second.respond("wait 1")
+    word.expect_no_leak(first.world, second.world)
+  }
+
+  // There was something to hide.
+  while first.house.berth(:wren).away is not none { _ = first.respond("wait") }
+  while second.house.berth(:wren).away is not none { _ = second.respond("wait") }
+  expect first.look_around(source) != second.look_around(source)
+}
+
+// The day on which word reaches home, if no more ships are sent.
+fn day_of_word(take first: World, take second: World, source: Abroad) -> Day {
+  var word = world.Word(source, first.today)
+  while not word.has_reached(atlas.home) {
+    word.spread(first, second)
+    _ = first.pass_day()
+    _ = second.pass_day()
+  }
+
+  first.today
+}
+
+test "a wait isn't cut short by what no ship has told of" (
+  seed: u16,
+  source: Abroad,
+  via: atlas.Port,
+) {
+  var (first, second) = two_games(seed, source, via)
+  word_comes = day_of_word(first.world, second.world, source)
+  loop {
+    told = (first.respond("wait"), second.respond("wait"))
+    if min(first.world.today, second.world.today) >= word_comes { break }
+    expect told.0 == told.1 and first.prompt() == second.prompt()
+  }
 }

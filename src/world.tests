@@ -42,34 +42,59 @@ test "the rush of merchants turns most shortages into gluts within six weeks" {
   expect shortages >= 10 and gluts * 2 > shortages
 }
 
-// Plays out two worlds that differ only in one port. Another port may differ between them only once
-// a ship has come to it, in either world, from a port that already did.
+// Gives one port another history: other prices, other luck, and no news.
+pub fn alter(edit world: World, place: Port, seed: Int) {
+  var altered = Harbor(place, seed)
+  for _ in 0..world.today { _ = altered.run_day([]) }
+  world.harbors[place] = altered
+}
+
+// Follows word of an altered port through two worlds. Another port may differ between them only
+// once a ship has come to it, in either world, from a port that already did.
+pub type Word { told_on: Map<Port, Day> }
+
+pub fn Word.new(source: Port, today: Day) -> Word {
+  Word { told_on: Map.of_pairs([(source, today + 1)]) }
+}
+
+pub fn Word.has_reached(self, place: Port) -> Bool { @told_on.has(place) }
+
+fn Word.is_aboard(self, vessel: Vessel) -> Bool {
+  @told_on.get(vessel.passage.from()) is some(day) and day <= vessel.passage.sailed_on()
+}
+
+// Call this just before each day passes.
+pub fn Word.spread(edit self, first: World, second: World) {
+  for vessel in first.at_sea + second.at_sea {
+    if @is_aboard(vessel) and vessel.passage.due == first.today + 1 {
+      _ = @told_on.get_or_insert(vessel.passage.to, vessel.passage.due)
+    }
+  }
+}
+
+pub fn Word.expect_no_leak(self, first: World, second: World) {
+  for place in Port.all {
+    if not @has_reached(place) {
+      expect first.harbors[place].news == second.harbors[place].news
+    }
+  }
+
+  expect first.at_sea.filter(it => not @is_aboard(it))
+    == second.at_sea.filter(it => not @is_aboard(it))
+}
+
 test "what happens in a port changes nothing elsewhere until a ship brings word" (
   seed: u16,
   source: Port,
 ) {
-  var first = world_on(20, seed), altered = Harbor(source, Int(seed) + 1)
-  for _ in 0..20 { _ = altered.run_day([]) }
+  var first = world_on(20, seed), word = Word(source, 20)
   var second = copy first
-  second.harbors[source] = altered
-
-  var told_on = Map.of_pairs([(source, first.today + 1)])
+  alter(edit second, source, Int(seed) + 1)
   for _ in 0..50 {
-    for vessel in first.at_sea + second.at_sea {
-      passage = vessel.passage
-      knows = told_on.get(passage.from()) is some(day) and day <= passage.sailed_on()
-      if knows and passage.due == first.today + 1 {
-        _ = told_on.get_or_insert(passage.to, passage.due)
-      }
-    }
-
+    word.spread(first, second)
     _ = first.pass_day()
     _ = second.pass_day()
-    for place in Port.all {
-      if not told_on.has(place) {
-        expect first.harbors[place].news == second.harbors[place].news
-      }
-    }
+    word.expect_no_leak(first, second)
   }
 
   expect first.home_news() != second.home_news()
