@@ -36,6 +36,15 @@ test date {
   0   => "1 Jan"
   58  => "28 Feb"
   59  => "1 Mar"
+  90  => "1 Apr"
+  120 => "1 May"
+  151 => "1 Jun"
+  181 => "1 Jul"
+  212 => "1 Aug"
+  243 => "1 Sep"
+  273 => "1 Oct"
+  304 => "1 Nov"
+  334 => "1 Dec"
   364 => "31 Dec"
   365 => "1 Jan 1722"
 }

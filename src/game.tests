@@ -65,7 +65,11 @@ test "ships that trade on the same day get the prices that the last one left" {
   expect deals[2].price_before == deals[1].price_after
 }
 
-fn number(word: Str) -> Int {
+// These let other modules' tests look behind the screen.
+pub fn world_of(game: Game) -> read World { game.world }
+pub fn house_of(game: Game) -> read House { game.house }
+
+pub fn number(word: Str) -> Int {
   word.replace(",", "").to_int() else panic("{word} isn't a number")
 }
 
@@ -122,6 +126,32 @@ test "the printed accounts add up, and agree with the strongbox" (ship: Ship, vo
     cash += audit(game.respond("account {ship}"), purse, wages, edit hold) - purse - wages
     expect game.prompt().contains("Strongbox: {cash.with_commas()} crowns")
   }
+}
+
+test "the voyage in the README is told just as it's shown there" {
+  var game = Game(5)
+  expect game.play([
+    "order wren sail fennick; buy grain max 110",
+    "order wren sail corvessa; sell grain min 120 else dunmarrow min 100",
+    "send wren 3000",
+    "wait 30",
+    "account wren",
+  ]) == """
+    Captain Sable's account of the Wren's voyage:
+       2 Mar  Aldermouth  Sailed for Fennick.
+       5 Mar  Fennick     Bought 30 grain for 2,385 (price 64 to 94).
+       5 Mar  Fennick     Sailed for Corvessa.
+       9 Mar  Corvessa    Sold 22 grain for 3,102 (price 164 to 120). Too cheap.
+       9 Mar  Corvessa    Fell back on Dunmarrow.
+      16 Mar  Dunmarrow   Sold 8 grain for 2,500 (price 326 to 302).
+      16 Mar  Dunmarrow   Sailed for Aldermouth.
+
+              Sailed with     Got    Gave  Came home with
+      crowns        3,000  +5,602  -2,385           6,217
+      grain             0     +30     -30               0
+
+      After 324 in wages for 18 days, the voyage gained 2,893 crowns.
+    """
 }
 
 test "the last instructions can be copied out again" {

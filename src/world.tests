@@ -99,3 +99,14 @@ test "what happens in a port changes nothing elsewhere until a ship brings word"
 
   expect first.home_news() != second.home_news()
 }
+
+// What nobody at home can know yet.
+pub fn true_report(world: World, place: Port) -> news.Report {
+  world.harbors[place].news.reports[place]
+}
+
+pub fn landing_tomorrow(world: World, ship: atlas.Ship) -> Port? {
+  vessel =
+    try world.at_sea.first_where(it => it.business is :ours(voyage) and voyage.account.ship == ship)
+  if vessel.passage.due == world.today + 1 { vessel.passage.to } else { none }
+}
