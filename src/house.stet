@@ -29,14 +29,30 @@ pub type House {
   pub readonly settled: List<Settlement> = [],
   berths: Map<Ship, Berth>,
 }
+  claim every ship: Ship { @berths.has(ship) }
+
+  // The strongbox holds what it began with, plus what each voyage gained, less the purses at sea.
+  claim @cash == 9000 + @settled.sum(gain) - @berths.values().sum(purse_at_sea)
+
+  // Between voyages, a ship holds just what her last account says that she came home with.
+  claim every ship: Ship {
+    @berths[ship].cargo
+      == (@settled.last_where(it => it.account.ship == ship)?.account.cargo else [0; 6])
+  }
 
 pub fn House.new() -> House { House { berths: Map.of(Ship.all, ship => (ship, Berth {})) } }
 
 pub fn House.berth(self, ship: Ship) -> read Berth { @berths[ship] }
 
-pub fn House.is_fleet_home(self) -> Bool { @berths.all((_, berth) => berth.away is none) }
+pub fn House.is_fleet_home(self) -> Bool {
+  claim result == every ship: Ship { @berths[ship].away is none }
+
+  @berths.all((_, berth) => berth.away is none)
+}
 
 pub fn House.unsold(self, good: Good) -> Size {
+  claim result == Ship.all.sum(ship => Int(@berths[ship].cargo[Int(good)]))
+
   @berths.values().sum(berth => berth.cargo[Int(good)])
 }
 
@@ -75,7 +91,13 @@ pub fn House.strike(edit self, ship: Ship, line: Int?) {
 pub fn House.send(edit self, ship: Ship, purse: Int, today: Day) -> Voyage {
   require purse >= 0
 
+  spec before = (old @berths)[ship]
+  claim fails == (before.away is not none or before.draft.is_empty() or purse > max(old @cash, 0))
   claim if fails { identical(self, old self) }
+  claim if succeeds {
+    @berths[ship].away == Departure { day: today, instructions: before.draft, purse }
+  }
+
   claim if succeeds {
     @cash == old @cash - purse
       and purse <= max(old @cash, 0)
@@ -107,7 +129,9 @@ pub fn House.send(edit self, ship: Ship, purse: Int, today: Day) -> Voyage {
 // Takes in the captain's purse and pays off the crew. Unsold cargo stays aboard.
 pub fn House.settle(edit self, account: Account, today: Day) -> Settlement {
   claim result.account == account and @cash == old @cash + account.cash - result.wages()
-  claim @berths[account.ship].cargo == account.cargo
+  claim @berths[account.ship].cargo == account.cargo and @berths[account.ship].away is none
+  claim (old @berths)[account.ship].away == result.departure
+  claim result.days == today - result.departure.day and @settled == old @settled + [result]
 
   edit berth = @berths[account.ship]
   departure = berth.away.take() else panic("only a ship that was sent can come home")
@@ -118,3 +142,9 @@ pub fn House.settle(edit self, account: Account, today: Day) -> Settlement {
   @settled.push(settlement)
   settlement
 }
+
+spec fn gain(voyage: Settlement) -> Int {
+  voyage.account.cash - voyage.departure.purse - voyage.days * voyage.account.ship.wages
+}
+
+spec fn purse_at_sea(berth: Berth) -> Int { berth.away?.purse else 0 }
