@@ -32,6 +32,11 @@ pub fn Game.respond(edit self, line: Str) -> Text {
 }
 
 fn Game.obey(edit self, command: Command) -> Text {
+  claim if fails { identical(self, old self) }
+
+  // There's no verdict but the one on the true closing figures.
+  claim never uses Reckoning.text except [Game.close_books]
+
   match command {
     :prices => letters.price_table(@world.home_news())
     :news => letters.rumors(@world.home_news())
@@ -76,6 +81,14 @@ fn Game.send(edit self, ship: Ship, purse: Int) -> Text {
 }
 
 fn Game.retire(edit self) -> Text {
+  claim succeeds == ((old @house).is_fleet_home() and old @house.cash >= 50_000)
+  claim if succeeds { @is_over } else { identical(self, old self) }
+
+  // Nobody who is allowed to retire early turns out to be bankrupt.
+  claim before Reckoning.text(figures, _) {
+    if figures.is_solvent() returns is_solvent { is_solvent or figures.day > 303 }
+  }
+
   if not @house.is_fleet_home() {
     fail Mistake { message: "You can't close the books until every ship is home." }
   }
@@ -89,8 +102,23 @@ fn Game.retire(edit self) -> Text {
 }
 
 fn Game.close_books(edit self) -> Text {
+  proved require @house.is_fleet_home()
+
+  claim @is_over and @world.today == old @world.today and identical(@house, old @house)
+  claim last Reckoning.text returned told and told == result
+  claim before Reckoning.text(figures, _) { are_closing_figures(figures, old self) }
+
   var auction = List<market.Deal>()
-  for good in Good.all {
+  for at, good in Good.all {
+    invariant auction.map(deal => deal.good) == Good.all[..at].filter(it => @house.unsold(it) > 0)
+    invariant every deal in auction {
+      market.sells_off(deal, @house.unsold(deal.good), (old @world).home_prices()[Int(deal.good)])
+    }
+
+    invariant every left in Good.all[at..] {
+      @world.home_prices()[Int(left)] == (old @world).home_prices()[Int(left)]
+    }
+
     lots = @house.unsold(good)
     if lots > 0 { auction.push(@world.auction(good, lots)) }
   }
@@ -99,9 +127,26 @@ fn Game.close_books(edit self) -> Text {
   Reckoning { day: @world.today, cash: @house.cash, auction }.text(atlas.home.title)
 }
 
+// They have today's date, the whole strongbox, and one sale at home of each good that's still
+// aboard.
+spec fn are_closing_figures(figures: Reckoning, game: Game) -> Bool {
+  prices = game.world.home_prices()
+  figures.day == game.world.today
+    and figures.cash == game.house.cash
+    and figures.auction.map(deal => deal.good) == Good.all.filter(it => game.house.unsold(it) > 0)
+    and every deal in figures.auction {
+      market.sells_off(deal, game.house.unsold(deal.good), prices[Int(deal.good)])
+    }
+}
+
 // This stops when a ship comes home or the note falls due, and with no number of days, at word of a
 // new shortage too.
 fn Game.wait(edit self, days: Int?) -> Text {
+  // The books close on the first day that the note is due and every ship is home.
+  claim if not old @is_over and @world.today > old @world.today {
+    @is_over == (@world.today >= 303 and @house.is_fleet_home())
+  }
+
   before = copy @world.home_news()
   var lines = List<Text>()
   while @world.today - before.day != days {

@@ -1,3 +1,4 @@
+import ./account { Account, Cargo }
 import ./orders
 import ./world
 
@@ -249,6 +250,77 @@ test "a house that can pay may retire early, and its unsold cargo counts" {
 
   expect amounts[0] == game.house.cash and ending.contains("salt, sold at Aldermouth")
   expect amounts[..amounts.size - 1].sum() == amounts.last()
+}
+
+// Books a voyage that took no time, and brought home just this.
+fn Game.receive_windfall(edit self, ship: Ship, crowns: Size, cargo: Cargo = [0; 6]) {
+  @house.write(ship, [:sail(atlas.home)])
+  _ = @house.send(ship, 0, @world.today)
+  _ = @house.settle(Account(ship, crowns, cargo), @world.today)
+}
+
+test "retiring early takes the whole note in the strongbox, and not a crown more" {
+  var game = Game(1)
+  game.receive_windfall(:wren, 40_999, [30, 0, 0, 0, 0, 0])
+  expect game.respond("retire").starts_with("The strongbox is 1 crown short") and not game.is_over
+
+  game = Game(1)
+  game.receive_windfall(:wren, 41_000)
+  expect game.respond("retire") == """
+    The books are closed on 1 Mar.
+      In the strongbox                              50,000
+      The bank's note                              -50,000
+      Balance                                            0
+    You retire solvent, to two rooms over a chandler's, where nobody duns you.
+    """
+  expect game.is_over
+}
+
+// Sells lot by lot, and returns how many were sold and what they fetched.
+fn hawk(lots: Int, opening_price: Int) -> (Int, Int) {
+  var price = opening_price, crowns = 0
+  for sold in 0..lots {
+    if price == 1 { return (sold, crowns) }
+    price -= 1 + price / 120
+    crowns += price
+  }
+
+  (lots, crowns)
+}
+
+test "every ship's unsold cargo counts toward the note, to the last crown" {
+  var game = Game(1)
+  _ = game.respond("wait 243")
+  var last_day = copy game
+  _ = last_day.respond("wait 1")
+  report = copy last_day.world.home_news().reports[atlas.home]
+
+  // There's more salt than the market will take.
+  (salt, for_salt) = hawk(110, report.price(:salt))
+  (spice, for_spice) = hawk(10, report.price(:spice))
+  expect salt < 110 and spice == 10
+
+  lacking = each(0, 1)
+  cash = 50_000 - for_salt - for_spice - lacking
+  game.receive_windfall(:marigold, Size(cash - 9000), [0, 50, 0, 0, 0, 0])
+  game.receive_windfall(:petrel, 0, [0, 37, 0, 0, 0, 3])
+  game.receive_windfall(:wren, 0, [0, 23, 0, 0, 0, 7])
+
+  lines = game.respond("wait")
+    .lines()
+    .map(line => line.words().list().join(" "))
+    .last_items(7)
+    .map(it => copy it)
+  expect lines[..6] == [
+    "The books are closed on 31 Oct.",
+    "In the strongbox {cash.with_commas()}",
+    "{salt} salt, sold at Aldermouth on 31 Oct {for_salt.with_commas()}",
+    "10 spice, sold at Aldermouth on 31 Oct {for_spice.with_commas()}",
+    "The bank's note -50,000",
+    "Balance {-lacking}",
+  ]
+
+  expect lines[6].starts_with(if lacking == 0 { "You retire solvent" } else { "You are bankrupt" })
 }
 
 // The only lines that may have a number without a port and a date. None of them gives a price that

@@ -3,7 +3,7 @@
 import random
 import ./account { Account }
 import ./atlas { Good, Port }
-import ./market { Deal, Market, Prices, is_felt }
+import ./market { Deal, Market, Prices, is_felt, is_sale, sells_off }
 import ./news { Clearance, News, Passage }
 import ./rivals { Rival }
 import ./voyage { Voyage }
@@ -138,6 +138,8 @@ fn Harbor.do_business(edit self, edit vessel: Vessel) -> Port? {
 
 pub fn Harbor.auction(edit self, good: Good, lots: Size) -> Deal {
   claim identical(@news, old @news)
+  claim result.good == good and sells_off(result, lots, (old self).prices()[Int(good)])
+  claim is_sale(result, (old self).prices(), @prices())
 
   @market.sell(good, lots, 1)
 }
@@ -154,6 +156,8 @@ table delay_for(roll: Int) -> Size {
 }
 
 fn weather_delay(edit rng: random.Rng) -> Size { delay_for(rng.below(20)) }
+
+pub spec fn Harbor.prices(self) -> Prices { @market.prices }
 
 spec fn aboard(vessel: Vessel, good: Good) -> Int {
   match vessel.business {

@@ -157,6 +157,16 @@ pub spec fn is_purchase(deal: Deal, before: Prices, after: Prices) -> Bool {
     and deal.crowns == cost(deal.price_before, deal.lots)
 }
 
+// All of those lots are sold for what they fetch, unless the price first falls to 1 crown.
+pub spec fn sells_off(deal: Deal, lots: Int, price: Int) -> Bool {
+  deal.price_before == price
+    and (deal.lots == lots or (deal.lots < lots and deal.price_after == 1))
+    and deal.price_after <= price - deal.lots
+    and deal.price_after == fallen(price, deal.lots)
+    and deal.crowns == proceeds(price, deal.lots)
+    and deal.crowns >= deal.lots
+}
+
 spec fn is_only_change(deal: Deal, before: Prices, after: Prices) -> Bool {
   before[Int(deal.good)] == deal.price_before
     and after[Int(deal.good)] == deal.price_after

@@ -3,7 +3,7 @@ import ./account { Account }
 import ./atlas { Good, Port, home }
 import ./calendar { Day }
 import ./harbor { Business, Harbor, Tide, Vessel }
-import ./market { Deal }
+import ./market { Deal, Prices, is_sale, sells_off }
 import ./news { News }
 import ./rivals { Rival }
 import ./voyage { Voyage }
@@ -61,6 +61,10 @@ pub fn World.launch(edit self, take voyage: Voyage) {
 }
 
 pub fn World.auction(edit self, good: Good, lots: Size) -> Deal {
+  claim @today == old @today
+  claim result.good == good and sells_off(result, lots, (old self).home_prices()[Int(good)])
+  claim is_sale(result, (old self).home_prices(), @home_prices())
+
   @harbors[home].auction(good, lots)
 }
 
@@ -148,6 +152,8 @@ fn sightings(at_home: [Vessel]) -> List<Arrival> {
 }
 
 // The rest of this file is for the claims above.
+
+pub spec fn World.home_prices(self) -> Prices { @harbors[home].prices() }
 
 // The ships that land in a port on that day, in the order that they sailed.
 spec fn due_in(at_sea: [Vessel], place: Port, day: Int) -> [Vessel] {
