@@ -2,7 +2,7 @@
 // market and from what the arriving ships bring.
 import random
 import ./account { Account }
-import ./atlas { Good, Port }
+import ./atlas { Good, Port, home, sailing_days }
 import ./market { Deal, Market, Prices, is_felt, is_sale, sells_off }
 import ./news { Clearance, News, Passage }
 import ./rivals { Rival }
@@ -50,8 +50,10 @@ pub fn Harbor.run_day(edit self, take arrivals: List<Vessel>) -> Tide {
     if landed > 0 { @market.price(good) <= morning[Int(good)] - landed }
   }
 
-  // No ship is lost.
+  // No ship is lost. Each one sails from here today, unless it's home from its voyage.
   claim result.sailed.size + result.accounts.size == (old arrivals).size
+  claim result.accounts.is_empty() or @news.place == home
+  claim every vessel in result.sailed { has_just_sailed(vessel.passage, @news) }
 
   @news.pass_day()
   @market.pass_day(edit @rng)
@@ -69,7 +71,7 @@ pub fn Harbor.run_day(edit self, take arrivals: List<Vessel>) -> Tide {
 
     invariant next_ports.size == at
     invariant every done in 0..at {
-      next_ports[done] is not none or arrivals[done].business is :ours(_)
+      next_ports[done] is not none or (arrivals[done].business is :ours(_) and @news.place == home)
     }
 
     next_ports.push(@do_business(edit vessel))
@@ -99,7 +101,7 @@ pub fn Harbor.run_day(edit self, take arrivals: List<Vessel>) -> Tide {
 // Returns the port that the ship will sail for, or none if its voyage is over.
 fn Harbor.do_business(edit self, edit vessel: Vessel) -> Port? {
   claim @news.place == old @news.place and @news.day == old @news.day
-  claim result is not none or vessel.business is :ours(_)
+  claim result is not none or (vessel.business is :ours(_) and @news.place == home)
   claim every good: Good {
     is_felt(
       (old @market).price(good),
@@ -156,6 +158,13 @@ table delay_for(roll: Int) -> Size {
 }
 
 fn weather_delay(edit rng: random.Rng) -> Size { delay_for(rng.below(20)) }
+
+// The weather adds three days to a crossing at most.
+spec fn has_just_sailed(passage: Passage, news: News) -> Bool {
+  passage.from() == news.place
+    and passage.sailed_on() == news.day
+    and 0 <= passage.due - news.day - sailing_days(news.place, passage.to) <= 3
+}
 
 pub spec fn Harbor.prices(self) -> Prices { @market.prices }
 

@@ -56,6 +56,15 @@ fn World.fit_out(edit self, name: Str, take business: Business, place: Port) {
 }
 
 pub fn World.launch(edit self, take voyage: Voyage) {
+  claim @today == old @today and identical(@harbors, old @harbors)
+  claim @at_sea.size == (old @at_sea).size + 1
+    and identical(@at_sea[..@at_sea.size - 1], old @at_sea)
+  claim @at_sea.last() is some(vessel)
+    and vessel.business is :ours(launched)
+    and identical(launched, old voyage)
+    and vessel.passage.to == home
+    and vessel.passage.due == @today + 1
+
   name = "your {voyage.account.ship.title}"
   @fit_out(name, :ours(voyage), home)
 }

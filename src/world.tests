@@ -13,6 +13,34 @@ test "the packets bring word of every port within two months, and keep it coming
   }
 }
 
+// The model is just the date of each port's latest word from each other.
+test "a port knows the latest true report that ships could have relayed, and no other" (seed: u16) {
+  var world = World(seed), truth = Map<(Port, Day), news.Report>()
+  var known = Map<(Port, Day), Map<Port, Day>>()
+  for place in Port.all { known[(place, 0)] = Map() }
+
+  for day in 1..=50 {
+    landing = world.at_sea.filter(it => it.passage.due == day).map(it => it.passage)
+    _ = world.pass_day()
+    for place in Port.all {
+      var dates = copy known[(place, day - 1)]
+      for passage in landing.filter(it => it.to == place) {
+        for source, date in known[(passage.from(), passage.sailed_on())] {
+          dates[source] = max(date, dates.get(source) else 0)
+        }
+      }
+
+      dates[place] = day
+      truth[(place, day)] = true_report(world, place)
+      expect world.harbors[place].news.reports
+        == Map.of(dates.keys(), source => (source, truth[(source, dates[source])]))
+      known[(place, day)] = dates
+    }
+
+    expect world.at_sea.size == 25
+  }
+}
+
 test "with no ships, no port ever hears of another" {
   var world = World(1)
   world.at_sea.clear()
