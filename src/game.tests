@@ -33,6 +33,47 @@ test "a line with one bad instruction adds none" {
   expect game.play(["order wren buy wool; sail atlantis", "order wren"]).starts_with("Nothing is")
 }
 
+type Edit = add(Ship, List<orders.Instruction>) | strike(Ship, line: u8) | strike_all(Ship)
+
+test "each captain sails with just what was typed for him, in order" (edits: List<Edit>) {
+  var game = Game(1), drafts = Map.of(Ship.all, ship => (ship, List<orders.Instruction>()))
+  for change in edits {
+    match change {
+      :add(ship, instructions) => {
+        _ = game.respond("order {ship} {instructions.map(it => it.text()).join("; ")}")
+        drafts[ship].extend(instructions)
+      }
+      :strike(ship, line) => {
+        _ = game.respond("strike {ship} {line}")
+        if 1 <= line <= drafts[ship].size { _ = drafts[ship].remove(line - 1) }
+      }
+      :strike_all(ship) => {
+        _ = game.respond("strike {ship}")
+        drafts[ship].clear()
+      }
+    }
+  }
+
+  for ship, draft in drafts {
+    _ = game.respond("send {ship} 100")
+    expect world.voyage_of(game.world, ship)?.orders
+      == if draft.is_empty() { none } else { draft + [:sail(atlas.home)] }
+  }
+}
+
+test "a long line of instructions is carried out, written home and accounted for, in order" {
+  var game = Game(1)
+  goods = List.filled_by(100, index => Good.all[index % 6])
+  text = goods.map(good => "buy 1 {good}; sell {good}").join("; ")
+  letter = game.play(["order wren {text}; sail fen", "send wren 9000", "wait 1"])
+  for told in [letter, game.play(["wait 30", "account wren"])] {
+    trades = told.lines()
+      .filter(line => line.contains("(price "))
+      .map(line => line.words().list()[3..6].join(" "))
+    expect trades == goods.flat_map(good => ["Bought 1 {good}", "Sold 1 {good}"].map(it => it))
+  }
+}
+
 test "a ship can't be sent without instructions, with more than there is, or twice" {
   var game = Game(1)
   expect game.respond("send wren 10").contains("won't sail without instructions")
@@ -125,6 +166,37 @@ test "the printed accounts add up, and agree with the strongbox" (ship: Ship, vo
 
     wages = (game.world.today - sent_on) * [36, 26, 18][Int(ship)]
     cash += audit(game.respond("account {ship}"), purse, wages, edit hold) - purse - wages
+    expect game.prompt().contains("Strongbox: {cash.with_commas()} crowns")
+  }
+}
+
+test "with all three ships out at once, each account is its own ship's, and they all add up" (
+  seed: u16,
+) {
+  var game = Game(seed), cash = 9000
+  var holds = Map.of(Ship.all, ship => (ship, Map<Text, Int>()))
+  for _ in 0..2 {
+    sent_on = game.world.today
+    purse = max(cash, 0) / 3
+    for (ship, round) in rounds {
+      _ = game.play(["order {ship} {round}; buy 2 salt", "send {ship} {purse}"])
+    }
+
+    var home_on = Map<Ship, Day>()
+    while home_on.size < 3 {
+      _ = game.respond("wait")
+      for ship in Ship.all.filter(it => game.house.berth(it).away is none) {
+        _ = home_on.get_or_insert(ship, game.world.today)
+      }
+    }
+
+    for ship, day in home_on {
+      printed = game.respond("account {ship}")
+      wages = (day - sent_on) * [36, 26, 18][Int(ship)]
+      expect printed.starts_with(ship.captain)
+      cash += audit(printed, purse, wages, edit holds[ship]) - purse - wages
+    }
+
     expect game.prompt().contains("Strongbox: {cash.with_commas()} crowns")
   }
 }

@@ -57,11 +57,18 @@ pub fn House.unsold(self, good: Good) -> Size {
 }
 
 pub fn House.last_voyage(self, ship: Ship) -> read Settlement {
+  claim succeeds == @settled.any(it => it.account.ship == ship)
+  claim if succeeds {
+    result == @settled.filter(it => it.account.ship == ship).last()
+  }
+
   @settled.last_where(it => it.account.ship == ship)
     else fail Mistake { message: "The {ship.title} hasn't finished a voyage yet." }
 }
 
 pub fn House.write(edit self, ship: Ship, instructions: [Instruction]) {
+  claim @berths[ship].draft == (old @berths)[ship].draft + instructions
+
   @berths[ship].draft.extend(instructions)
 }
 

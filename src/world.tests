@@ -133,6 +133,14 @@ pub fn true_report(world: World, place: Port) -> news.Report {
   world.harbors[place].news.reports[place]
 }
 
+pub fn voyage_of(world: World, ship: atlas.Ship) -> Voyage? {
+  for vessel in world.at_sea {
+    if vessel.business is :ours(voyage) and voyage.account.ship == ship { return voyage }
+  }
+
+  none
+}
+
 pub fn landing_tomorrow(world: World, ship: atlas.Ship) -> Port? {
   vessel =
     try world.at_sea.first_where(it => it.business is :ours(voyage) and voyage.account.ship == ship)

@@ -24,5 +24,7 @@ grep -q 'walk away' out
   yes 'sail fen; buy 5 grain max 90; sail cor; sell grain;' | head -n 5000 | tr -d '\n'
   printf '\nsend wren 9000\nwait 999999\nwait 999999\n'
 } | "$PROGRAM" --seed 1 > out
-grep -q "Captain Sable's account" out
+sed -n "/Captain Sable's account/,\$p" out > account
+test "$(grep -c 'Sailed for Fennick' account)" -eq 5000
+test "$(grep -c 'Corvessa    Sold' account)" -eq 5000
 grep -q 'You are bankrupt' out
