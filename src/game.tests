@@ -251,6 +251,55 @@ test "a ship that's away is known only by letters that have had time to come" (s
   expect heard_from.any(place => place != atlas.home)
 }
 
+test "a letter is told on the day that it comes, and the fleet shows none from an earlier voyage" {
+  var game = Game(1)
+  _ = game.play(["order wren buy 2 salt; buy 1 wine; sail jor", "send wren 900"])
+  expect game.respond("wait 1").contains("Captain Sable of the Wren writes:")
+  expect not game.respond("wait 1").contains("Captain Sable")
+
+  _ = game.respond("wait 99")
+  expect game.respond("fleet").ends_with("is at the quay, with 2 salt, 1 wine.")
+  expect game.play(["again wren", "send wren 0", "fleet"])
+    .ends_with("Captain Sable begins in the morning.")
+}
+
+test "only a wait with no number stops at word of a new shortage" {
+  var daily = Game(each(1, 2, 3))
+  var open_ended = copy daily, counted = copy daily
+  loop {
+    told = daily.respond("wait 1")
+    if told.contains("FAMINE:") or told.contains("SHORTAGE:") { break }
+  }
+
+  _ = open_ended.respond("wait")
+  _ = counted.respond("wait 100")
+  expect open_ended.world.today == daily.world.today
+  expect daily.world.today < counted.world.today and counted.prompt().contains("9 Jun")
+}
+
+test "a ship may be sent on 30 October, and is only warned of if she'll be late" {
+  var game = Game(1)
+  expect game.play(["wait 243", "order wren buy 1 salt", "send wren 0"]).ends_with("on 31 Oct.")
+  expect game.play(["order petrel sail fen", "send petrel 0"])
+    .ends_with("on 6 Nov. That's after the note falls due.")
+}
+
+test "wages can overdraw the strongbox, and the debt counts at the close" {
+  var game = Game(1)
+  _ = game.play([
+    "order marigold sail kes; buy spice; sail jor; sail lan",
+    "send marigold 9000",
+    "wait 99",
+  ])
+  debt = game.house.cash
+  expect debt < 0
+  expect game.play(["again marigold", "send marigold 1"])
+    .contains("stands at only {debt.with_commas()}")
+  expect game.respond("wait 999")
+    .lines()
+    .any(line => line.contains("In the strongbox") and line.ends_with(" {debt.with_commas()}"))
+}
+
 test "a house that does nothing is bankrupt on the day that the note falls due" {
   var game = Game(1)
   expect game.respond("retire").contains("41,000 crowns short") and not game.is_over
@@ -271,6 +320,8 @@ test "the books stay open, at a price, until the last ship is home" {
   ending = game.respond("wait 99")
   late = game.world.today - bank.due_day
   expect game.is_over and late >= 15 and ending.contains("5 salt, sold at Aldermouth on")
+  expect ending.contains("closed on {date(game.world.today)}.")
+    and ending.contains("sold at Aldermouth on {date(game.world.today)} ")
   expect ending.contains("Fees for {late} days late")
     and ending.contains("-{(late * 600).with_commas()}")
 }

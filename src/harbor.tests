@@ -30,6 +30,7 @@ test "captains and rivals act on a ship's news on the day that it lands, and not
   expect sailed[0].passage.to == if has_landed { :corvessa } else { :fennick }
   expect harbor.cleared.map(it => (it.good, it.lots, it.to))
     == if has_landed { [(Good.grain, 50, Port.corvessa)] } else { [] }
+  expect harbor.cleared.all(it => it.day == harbor.news.day and it.ship == "the Gannet")
 }
 
 test "a captain's letter has all that he did in that port, and leaves with his own ship" {

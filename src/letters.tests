@@ -44,6 +44,14 @@ test "a famine is told with the cargoes that are still on their way to it" {
     == "  6 Jan: the Gannet for Kestrand, with 50 grain"
 }
 
+test "a shipping list has the date of its report, and not of the day that it's read" {
+  var news = News(:aldermouth)
+  deliver(edit news, Market(:fennick), 14)
+  expect shipping_list(news, :fennick)
+    == "Cargoes lately cleared from Fennick, as of 15 Jan:\n  None."
+  expect shipping_list(news, :jorrow) == "There's no word from Jorrow."
+}
+
 test "a famine makes the headlines once, and again when it has become a glut" {
   var news = News(:aldermouth)
   quiet = copy news

@@ -74,3 +74,23 @@ test "enough grain ends a famine early" {
   for _ in 0..5 { market.pass_day(edit rng) }
   expect market.short_of() is none
 }
+
+test "a shortage is over once the price is within a quarter of usual" {
+  price: Price = each(206, 207)  // Corvessa usually pays 165.
+  market = Market { ..grain_at(price), shortage: Shortage { good: :grain, days_left: 30 } }
+  expect (market.short_of() is none) == (price == 206)
+}
+
+test "a shortage that nobody relieves lasts 30 to 50 days" {
+  var market = Market(:corvessa), rng = random.new(1), lengths = List<Int>(), days = 0
+  while lengths.size < 200 {
+    market.pass_day(edit rng)
+    if market.short_of() is not none {
+      days += 1
+    } else if days > 0 {
+      lengths.push(replace(edit days, 0))
+    }
+  }
+
+  expect lengths.min() == 30 and lengths.max() == 50
+}

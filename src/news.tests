@@ -40,3 +40,9 @@ test "a captain's earlier letter doesn't replace a later one that overtook it" {
   home.receive(jorrow.send(:aldermouth, 3))
   expect home.letters[:wren] == Letter { place: :ilvane, day: 6, entries: [] }
 }
+
+test "a glut is two thirds of the usual price, or less" {
+  price: Price = each(110, 111)  // Corvessa usually pays 165 for grain.
+  report = Report { place: :corvessa, day: 0, prices: [price; 6], shortage: none, cleared: [] }
+  expect report.is_glutted(:grain) == (price == 110)
+}
