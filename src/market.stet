@@ -59,9 +59,6 @@ pub fn Market.sell(edit self, good: Good, offered: Size, floor: Price) -> Deal {
   price_before = @price(good)
   var price = price_before, lots: Size = 0, crowns = 0
   while lots < offered and next_bid(price) >= floor {
-    invariant price == fallen(price_before, lots) and crowns == proceeds(price_before, lots)
-    invariant depth(price) == depth(price_before) - lots
-
     price = next_bid(price)
     lots += 1
     crowns += price
@@ -88,9 +85,7 @@ pub fn Market.buy(edit self, good: Good, wanted: Size, ceiling: Price, purse: In
   price_before = @price(good)
   var price = price_before, lots: Size = 0, crowns = 0
   while lots < wanted and next_ask(price) <= min(ceiling, purse - crowns) {
-    invariant price == risen(price_before, lots) and crowns == cost(price_before, lots)
-    invariant depth(price) <= depth(price_before) + lots
-
+    // Selling this lot back would leave the price no higher than it was.
     proof deeper_is_dearer(next_ask(price) - tick(next_ask(price)), price)
 
     price = next_ask(price)

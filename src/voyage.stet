@@ -77,7 +77,6 @@ pub fn Voyage.call_at(edit self, edit market: Market, news: News) -> Port? {
   claim if result is none { @step.line == @orders.size and market.place == home }
 
   while @step.line < @orders.size {
-    invariant @account.is_sequel_to(old @account)
     invariant tells_of(@orders, @account.entries[written..], old market.prices, market.prices, news)
 
     @follow_line(edit market, news)

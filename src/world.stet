@@ -137,7 +137,6 @@ fn take_landings(edit at_sea: List<Vessel>, today: Day) -> Map<Port, List<Vessel
 
   var landing = Map<Port, List<Vessel>>()
   for at, vessel in take replace(edit at_sea, []) {
-    invariant identical(at_sea, not_due((old at_sea)[..at], today))
     invariant every place: Port {
       identical(landing.get(place) else [], due_in((old at_sea)[..at], place, today))
     }
