@@ -110,6 +110,12 @@ fn Harbor.do_business(edit self, edit vessel: Vessel) -> Port? {
     )
   }
 
+  // A captain deals in this harbor's own market, and goes by its own news and calendar.
+  claim if (old vessel).business is :ours(earlier) {
+    vessel.business is :ours(voyage)
+      and voyage.records_call(earlier, old @market.prices, @market.prices, old @news)
+  }
+
   match edit vessel.business {
     :packet(round) => next_call(round, @news.place)
     :ours(voyage) => {

@@ -57,12 +57,7 @@ pub fn Voyage.call_at(edit self, edit market: Market, news: News) -> Port? {
 
   claim market.place == old market.place and @orders == old @orders
   claim if result is some(to) { to == @bound_for and to != market.place }
-  claim @account.is_sequel_to(old @account)
-
-  // Each new entry has today's date and this port's name. Its deal is just what happened to this
-  // market, and its choice weighs just what's known here.
-  spec written = (old @account).entries.size
-  claim tells_of(@orders, @account.entries[written..], old market.prices, market.prices, news)
+  claim @records_call(old self, old market.prices, market.prices, news)
 
   // No lot leaves the ship but by a sale that this market feels.
   claim every good: Good {
@@ -77,7 +72,7 @@ pub fn Voyage.call_at(edit self, edit market: Market, news: News) -> Port? {
   claim if result is none { @step.line == @orders.size and market.place == home }
 
   while @step.line < @orders.size {
-    invariant tells_of(@orders, @account.entries[written..], old market.prices, market.prices, news)
+    invariant @records_call(old self, old market.prices, market.prices, news)
 
     @follow_line(edit market, news)
     if @bound_for != market.place { return @bound_for }
@@ -354,6 +349,20 @@ spec fn keeps_limit(side: Side, deal: Deal, stop: Stop, limit: Price?) -> Bool {
 
 spec fn has_arrived(quote: Quote, place: Port, day: Day) -> Bool {
   quote.day + sailing_days(quote.place, place) <= day
+}
+
+// It's the same voyage, one call later. Each new entry has that day's date and that port's name.
+// Its deal is just what happened to the market, and its choice weighs just what was known there.
+pub spec fn Voyage.records_call(
+  self,
+  earlier: Voyage,
+  before: Prices,
+  after: Prices,
+  news: News,
+) -> Bool {
+  @orders == earlier.orders
+    and @account.is_sequel_to(earlier.account)
+    and tells_of(@orders, @account.entries[earlier.account.entries.size..], before, after, news)
 }
 
 // The entries are a true record of a day's business, which took the prices from `before` to
