@@ -37,18 +37,45 @@ The Wren comes home with this, having stumbled on a famine at her fallback port:
 A captain can also be left to choose, by whatever news has reached him: `sail corvessa or dunmarrow to sell grain`. Type `help` for every command.
 
 ## What's proved
-- No market report or captain's letter is anywhere sooner than a ship could have brought it. A ship that lands adds only the news that it sailed with. A captain who chooses between ports weighs no price that couldn't have reached him.
+The proofs are about the game's figures. They stop short of the words that you type and the words that are printed, and they don't rule out a crash.
+
+**News**
+- No market report or captain's letter is anywhere sooner than a ship could have brought it. A ship that lands adds only the news that it sailed with.
+- What happens in a port on any day follows from that port and the ships that land there, and from nothing else. Ships that are still at sea are left untouched. The arrivals and accounts that reach you come from the home port's day alone.
+- Each day's report has the prices at which that market closed.
+- No ship is lost, and weather adds three days to a crossing at most.
+
+**Captains**
 - A captain's account takes his instructions from first to last, skips none, and goes to a fallback port exactly when a price limit stopped him and there's one left to try. No trade breaks its limit, and a voyage only ends at home.
+- A line trades the lots that it names, counting its fallback ports, or all that he can if it names none. If it trades fewer, the reason in the account is true.
+- A choice of ports weighs the latest price that's known where he is from each of them, and no other. He goes to the best, and a tie goes to the one named first.
+- Each entry has the day and the port in which it was made. Its lots, crowns and prices are just what happened to that port's market.
+
+**Money and cargo**
 - An account's cash and cargo equal what the ship sailed with, plus what it got, less what it gave. A captain never overspends or overloads.
-- Every lot that's sold lowers the price, and every lot that's bought raises it.
-- Given the closing figures, you're called solvent exactly when they cover the note and its late fees.
+- The strongbox holds your first 9,000 crowns, plus what each settled voyage gained after wages, less the purses that are at sea. A ship sets out with the cargo that her last account ended with.
+
+**Prices**
+- Every lot that's sold lowers the price, and every lot that's bought raises it. Each changes hands at the price that it moves the market to, and no other good's price moves.
+- Nobody gets round that. If a day's ships, yours or your rivals', leave more of a good in a port than they take away, it closes below that morning's price by at least a crown a lot. The closing auction lowers it too.
+
+**The ending**
+- You may retire exactly when every ship is home and the strongbox holds the note. A wait ends the game exactly when it finishes with the note due and every ship home.
+- The closing figures have that day's date, the whole strongbox, and all of every ship's unsold cargo, sold at home until it's gone or the price is down to 1 crown.
+- Those figures count as solvent exactly when they cover the note and its late fees. Printing that verdict is only tested.
+- A command that's refused changes nothing.
 
 ## What's checked as it runs
 - Mail is only opened in the port that it's bound for, and not before it's due.
+- A captain only trades in the port that he sailed for.
+- Only a ship that's away can be paid off.
 
 ## What's only tested
-- That nothing else leaks between ports. Two worlds that differ in one port are played side by side, and every other port's news and prices have to match until a ship brings word.
-- That every price on the screen has its place and date.
-- That typed instructions are read as meant, that a number of lots is shared correctly among fallback ports, and that a choice goes to the best price.
-- That the printed accounts add up, and agree with the wages, the strongbox and the closing figures.
+- That the screen gives nothing away. Two games that differ in one port are played side by side, with your ships at sea, and all that you're shown has to match until a ship brings word.
+- That every ship's mail is landed and passed on. Each port's reports are compared with a plain model.
+- That every price on the screen has its place and date, and the right ones. Each is read back and compared with a record of what really happened, and the closing auction with sums of its own.
+- That typed instructions are read as meant, and are the ones that the captain is given.
+- That a voyage's purse is carried unchanged from port to port, and its account is settled once, on the day that it comes home.
+- That letters and accounts are printed in full and in order, add up, and agree with the wages, the strongbox and the closing figures.
+- How prices drift, how long shortages last, and when a wait stops for news or a homecoming.
 - That rivals turn most shortages into gluts, and that a careful trader can retire solvent.
