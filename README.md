@@ -43,7 +43,7 @@ The proofs are about the game's figures. They stop short of the words that you t
 - No market report or captain's letter is anywhere sooner than a ship could have brought it. A ship that lands adds only the news that it sailed with.
 - What happens in a port on any day follows from that port and the ships that land there, and from nothing else. Ships that are still at sea are left untouched. The arrivals and accounts that reach you come from the home port's day alone.
 - Each day's report has the prices at which that market closed.
-- No ship is lost, and weather adds three days to a crossing at most.
+- As many ships sail from a port each day, or end their voyage at home, as landed there. Weather adds three days to a crossing at most.
 
 **Captains**
 - A captain's account takes his instructions from first to last, skips none, and goes to a fallback port exactly when a price limit stopped him and there's one left to try. No trade breaks its limit, and a voyage only ends at home.

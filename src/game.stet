@@ -142,7 +142,7 @@ spec fn are_closing_figures(figures: Reckoning, game: Game) -> Bool {
 // This stops when a ship comes home or the note falls due, and with no number of days, at word of a
 // new shortage too.
 fn Game.wait(edit self, days: Int?) -> Text {
-  // The books close on the first day that the note is due and every ship is home.
+  // A wait ends the game just if it finishes with the note due and every ship home.
   claim if not old @is_over and @world.today > old @world.today {
     @is_over == (@world.today >= 303 and @house.is_fleet_home())
   }

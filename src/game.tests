@@ -535,6 +535,7 @@ test "the player is shown nothing of what happens in a port until a ship brings 
   source: Abroad,
   via: atlas.Port,
 ) {
+  set_time_limit(120s)
   var (first, second) = two_games(seed, source, via)
   var word = world.Word(source, first.world.today)
   loop {

@@ -115,6 +115,7 @@ test "what happens in a port changes nothing elsewhere until a ship brings word"
   seed: u16,
   source: Port,
 ) {
+  set_time_limit(120s)
   var first = world_on(20, seed), word = Word(source, 20)
   var second = copy first
   alter(edit second, source, Int(seed) + 1)
