@@ -52,6 +52,14 @@ test "a full hold or an empty purse is no reason to try a fallback" {
   expect story("sell salt else bri") == "aldermouth: sell 0 (finished), to aldermouth"
 }
 
+// Spice is usually 390 at Aldermouth, and 143 at Kestrand.
+test "a purse that's smaller than the limit is still taken to the fallback" {
+  expect story("buy spice max {each(200, 240, 250, 390)} else kes", purse: 240)
+    == "aldermouth: buy 0 (price), kestrand: buy 1 (purse), to aldermouth"
+  expect story("buy 3 spice max 385 else kes max 150", purse: 380)
+    == "aldermouth: buy 0 (price), kestrand: buy 2 (purse), to aldermouth"
+}
+
 fn destination(instruction: Str, news: News) -> Port? {
   var voyage = Voyage(:wren, orders.parse_all(instruction), 0, empty), market = Market(home)
   voyage.call_at(edit market, news)
