@@ -288,9 +288,10 @@ spec fn fills_order(
         return stop == if trade.lots is none { :finished } else { :hold }
       }
 
+      // He can't know what a lot costs elsewhere, so any money at all is worth taking on.
       ask = next_ask(deal.price_after)
       cash = opening.cash_after(so_far)
-      if limit_at(trade, entry.step) is some(limit) and ask > limit and cash >= limit {
+      if limit_at(trade, entry.step) is some(limit) and ask > limit and cash > 0 {
         stop == :price
       } else {
         stop == :purse and cash < ask

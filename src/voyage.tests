@@ -60,6 +60,20 @@ test "a purse that's smaller than the limit is still taken to the fallback" {
     == "aldermouth: buy 0 (price), kestrand: buy 2 (purse), to aldermouth"
 }
 
+type Crowns = Int where 0 <= it <= 600
+
+test "a fallback from a port that's too dear buys as much as sailing straight there" (
+  good: Good,
+  fallback: Port,
+  purse: Crowns,
+  limit: Crowns,
+) {
+  too_low = limit.clamp(1, Market(home).price(good))
+  by_fallback = orders.parse_all("buy {good} max {too_low} else {fallback} any")
+  direct = orders.parse_all("sail {fallback}; buy {good}")
+  expect sail(by_fallback, purse, empty).cargo == sail(direct, purse, empty).cargo
+}
+
 fn destination(instruction: Str, news: News) -> Port? {
   var voyage = Voyage(:wren, orders.parse_all(instruction), 0, empty), market = Market(home)
   voyage.call_at(edit market, news)
