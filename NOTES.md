@@ -20,7 +20,7 @@ SPEC.md is a short brief. These are the readings that were chosen.
 - Weather can add up to three days to a crossing, and never shortens one. No ship is ever lost.
 - A ship that's sent begins the next morning. Every ship trades and sails on the day that it lands. Ships that land together trade in the order that they sailed.
 - A port keeps only the latest report from each port, and the latest letter from each captain. So a letter that's overtaken is never read, though the account has all that was in it.
-- Only a price limit sends a captain to a fallback, even for one lot. A full hold or an empty purse doesn't. A sale with no limit has one of 1 crown, since no lot is given away.
+- Only a price limit sends a captain to a fallback, even for one lot. A full hold or an empty purse doesn't. If the next lot is beyond both his limit and his purse, he goes, as long as he has a crown left. A sale with no limit has one of 1 crown, since no lot is given away.
 - In a choice of ports, a tie goes to the one named first. A port with no news is passed over, unless none has any.
 - Cargo that's unsold stays aboard for the next voyage. When the books close, it's sold at home for what it fetches. Any lots that are left once the price is down to 1 crown fetch nothing, and aren't listed.
 - Wages run from the day that a ship is sent, and can overdraw the strongbox. A purse can't.

@@ -179,10 +179,10 @@ fn buy(
     :finished
   } else if deal.lots == account.room() {
     :hold
-  } else if account.cash - deal.crowns < min(next_ask(deal.price_after), ceiling) {
-    :purse  // There's no sense in trying a fallback port with an empty purse.
-  } else {
+  } else if next_ask(deal.price_after) > ceiling and deal.crowns < account.cash {
     :price
+  } else {
+    :purse  // There's no sense in trying a fallback port with an empty purse.
   }
 
   (deal, stop)
