@@ -127,3 +127,12 @@ test "a market that will take no more stops a sale, as a limit would" {
   expect voyage.call_at(edit brinewick, News(:brinewick)) == :fennick
   expect brinewick.price(:salt) == 1 and voyage.account.aboard(:salt) == 2
 }
+
+// Wine is usually 315 at Aldermouth, so 30 lots take it below 240, where the price's step changes.
+test "selling a cargo and buying it back in dribs and drabs doesn't pay" {
+  cargo: Cargo = [0, 0, 0, 0, 30, 0]
+  dribs = "buy 2 wine; sell 1 wine; buy 1 wine; sell 1 wine;".repeat(30)
+  account = sail(orders.parse_all("sell wine; {dribs}"), 9000, cargo)
+  expect account.cargo == cargo
+  expect account.cash < 9000
+}
