@@ -50,6 +50,13 @@ pub fn Harbor.run_day(edit self, take arrivals: List<Vessel>) -> Tide {
     if landed > 0 { @market.price(good) <= morning[Int(good)] - landed }
   }
 
+  // If they take away more than they leave, it closes above its morning price.
+  claim every good: Good {
+    if result.lots(good) > lots_among(old arrivals, good) {
+      @market.price(good) > morning[Int(good)]
+    }
+  }
+
   // No ship is lost. Each one sails from here today, unless it's home from its voyage.
   claim result.sailed.size + result.accounts.size == (old arrivals).size
   claim result.accounts.is_empty() or @news.place == home

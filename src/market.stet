@@ -74,7 +74,7 @@ pub fn Market.buy(edit self, good: Good, wanted: Size, ceiling: Price, purse: In
   claim result.good == good and result.lots <= wanted and 0 <= result.crowns <= purse
   claim result.price_before == (old self).price(good) and result.price_after == @price(good)
   claim is_purchase(result, old @prices, @prices)
-  claim depth(@price(good)) <= depth((old self).price(good)) + result.lots
+  claim depth(@price(good)) == depth((old self).price(good)) + result.lots
   claim @price(good) >= (old self).price(good) + result.lots
 
   // No lot costs more than the ceiling, and only the ceiling or the purse cuts a purchase short.
@@ -196,8 +196,8 @@ spec fn cost(price: Int, lots: Int) -> Int {
 }
 
 // How many lots a market would take, from this price, before it fell to 1 crown. Each lot that's
-// sold uses up one, and each that's bought gives back one at most. So this adds up over any mix of
-// trades, as the price itself doesn't.
+// sold uses up one, and each that's bought gives one back. So this adds up over any mix of trades,
+// as the price itself doesn't.
 pub spec fn depth(price: Int) -> Int {
   opaque
 
@@ -215,7 +215,7 @@ proof fn deeper_is_dearer(low: Int, high: Int) {
 // A ship's trading changed its cargo of the good by `loaded`, and the price from `before` to
 // `after`.
 pub spec fn is_felt(before: Int, after: Int, loaded: Int) -> Bool {
-  depth(after) <= depth(before) + loaded
+  depth(after) == depth(before) + loaded
 }
 
 // Whoever leaves more lots than he takes away leaves the price lower, by a crown or more for each.
@@ -228,4 +228,13 @@ pub proof fn landing_lowers_the_price(before: Int, after: Int, loaded: Int) {
   }
 
   deeper_is_dearer(before, after)
+}
+
+// Whoever takes away more lots than he leaves, in whatever order he trades, leaves the price
+// higher.
+pub proof fn loading_raises_the_price(before: Int, after: Int, loaded: Int) {
+  about is_felt(before, after, loaded)
+  claim if loaded > 0 and is_felt(before, after, loaded) { after > before }
+
+  deeper_is_dearer(after, before)
 }

@@ -1,3 +1,5 @@
+import ./orders
+
 const no_ceiling = 1_000_000
 const deep_purse = 1_000_000_000
 
@@ -43,6 +45,33 @@ test "turning a cargo round on the same quay never pays" {
       expect market.buy(:grain, lots, no_ceiling, deep_purse).crowns > fetched
     }
   }
+}
+
+type Few = Int where 1 <= it <= 4
+type Dealings = List<(orders.Side, Few)> where 1 <= it.size <= 6
+
+test "no mix of trades on one quay pays, if it ends with the cargo that it began with" (
+  dealings: Dealings,
+) {
+  for price in 100..500 {
+    var market = grain_at(price), gained = 0, loaded = 0
+    for _ in 0..8 {
+      for (side, lots) in dealings { market.deal(side, lots, edit gained, edit loaded) }
+    }
+
+    market.deal(if loaded > 0 { :sell } else { :buy }, loaded.abs(), edit gained, edit loaded)
+    expect loaded == 0 and gained < 0
+  }
+}
+
+fn Market.deal(edit self, side: orders.Side, lots: Size, edit gained: Int, edit loaded: Int) {
+  (deal, sign) = match side {
+    :buy => (@buy(:grain, lots, no_ceiling, deep_purse), 1)
+    :sell => (@sell(:grain, lots, 1), -1)
+  }
+
+  gained -= sign * deal.crowns
+  loaded += sign * deal.lots
 }
 
 test "a market that's left alone returns to its usual price" (seed: u32) {
