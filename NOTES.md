@@ -15,7 +15,7 @@ SPEC.md is a short brief. These are the readings that were chosen.
 6. I retire solvent only if I can pay all that I owe.
 
 ## Other rules
-- Each lot changes hands at the price that it moves the market to, so the first lot bought costs a little more than the price shown. A price never falls below 1 crown.
+- Each lot changes hands at the price that it moves the market to, so the first lot bought costs a little more than the price shown. Selling a lot straight back returns the price to just where it was. A price never falls below 1 crown.
 - Prices drift back toward their usual level. A shortage lasts 30 to 50 days, or until cargoes bring the price to within a quarter of usual. A glut is two thirds of usual or less.
 - Weather can add up to three days to a crossing, and never shortens one. No ship is ever lost.
 - A ship that's sent begins the next morning. Every ship trades and sails on the day that it lands. Ships that land together trade in the order that they sailed.

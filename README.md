@@ -7,7 +7,7 @@ You have a counting house, three ships, 9,000 crowns, and a note for 50,000 that
 ## Playing
 
     stet build
-    tmp/main --seed 5
+    tmp/main --seed 15
 
 Leave out `--seed` for a new world each time. The game reads and prints whole lines. Try these:
 
@@ -21,18 +21,18 @@ The Wren comes home with this, having stumbled on a famine at her fallback port:
 
     Captain Sable's account of the Wren's voyage:
        2 Mar  Aldermouth  Sailed for Fennick.
-       5 Mar  Fennick     Bought 30 grain for 2,385 (price 64 to 94).
+       5 Mar  Fennick     Bought 30 grain for 2,565 (price 70 to 100).
        5 Mar  Fennick     Sailed for Corvessa.
-       9 Mar  Corvessa    Sold 22 grain for 3,102 (price 164 to 120). Too cheap.
-       9 Mar  Corvessa    Fell back on Dunmarrow.
-      16 Mar  Dunmarrow   Sold 8 grain for 2,500 (price 326 to 302).
+      10 Mar  Corvessa    Sold 17 grain for 2,329 (price 155 to 121). Too cheap.
+      10 Mar  Corvessa    Fell back on Dunmarrow.
+      16 Mar  Dunmarrow   Sold 13 grain for 4,303 (price 352 to 313).
       16 Mar  Dunmarrow   Sailed for Aldermouth.
 
               Sailed with     Got    Gave  Came home with
-      crowns        3,000  +5,602  -2,385           6,217
+      crowns        3,000  +6,632  -2,565           7,067
       grain             0     +30     -30               0
 
-      After 324 in wages for 18 days, the voyage gained 2,893 crowns.
+      After 324 in wages for 18 days, the voyage gained 3,743 crowns.
 
 A captain can also be left to choose, by whatever news has reached him: `sail corvessa or dunmarrow to sell grain`. Type `help` for every command.
 
@@ -57,7 +57,7 @@ The proofs are about the game's figures. They stop short of the words that you t
 
 **Prices**
 - Every lot that's sold lowers the price, and every lot that's bought raises it. Each changes hands at the price that it moves the market to, and no other good's price moves.
-- Nobody gets round that. If a day's ships, yours or your rivals', leave more of a good in a port than they take away, it closes below that morning's price by at least a crown a lot. The closing auction lowers it too.
+- Nobody gets round that. If a day's ships, yours or your rivals', leave more of a good in a port than they take away, it closes below that morning's price by at least a crown a lot. If they take away more than they leave, it closes above it. The closing auction lowers it too.
 
 **The ending**
 - You may retire exactly when every ship is home and the strongbox holds the note. A wait ends the game exactly when it finishes with the note due and every ship home.
@@ -77,5 +77,6 @@ The proofs are about the game's figures. They stop short of the words that you t
 - That typed instructions are read as meant, and are the ones that the captain is given.
 - That a voyage's purse is carried unchanged from port to port, and its account is settled once, on the day that it comes home.
 - That letters and accounts are printed in full and in order, add up, and agree with the wages, the strongbox and the closing figures.
+- That no mix of buying and selling on one quay, on one day, makes money out of the same cargo.
 - How prices drift, how long shortages last, and when a wait stops for news or a homecoming.
 - That rivals turn most shortages into gluts, and that a careful trader can retire solvent.

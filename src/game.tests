@@ -202,7 +202,7 @@ test "with all three ships out at once, each account is its own ship's, and they
 }
 
 test "the voyage in the README is told just as it's shown there" {
-  var game = Game(5)
+  var game = Game(15)
   expect game.play([
     "order wren sail fennick; buy grain max 110",
     "order wren sail corvessa; sell grain min 120 else dunmarrow min 100",
@@ -212,18 +212,18 @@ test "the voyage in the README is told just as it's shown there" {
   ]) == """
     Captain Sable's account of the Wren's voyage:
        2 Mar  Aldermouth  Sailed for Fennick.
-       5 Mar  Fennick     Bought 30 grain for 2,385 (price 64 to 94).
+       5 Mar  Fennick     Bought 30 grain for 2,565 (price 70 to 100).
        5 Mar  Fennick     Sailed for Corvessa.
-       9 Mar  Corvessa    Sold 22 grain for 3,102 (price 164 to 120). Too cheap.
-       9 Mar  Corvessa    Fell back on Dunmarrow.
-      16 Mar  Dunmarrow   Sold 8 grain for 2,500 (price 326 to 302).
+      10 Mar  Corvessa    Sold 17 grain for 2,329 (price 155 to 121). Too cheap.
+      10 Mar  Corvessa    Fell back on Dunmarrow.
+      16 Mar  Dunmarrow   Sold 13 grain for 4,303 (price 352 to 313).
       16 Mar  Dunmarrow   Sailed for Aldermouth.
 
               Sailed with     Got    Gave  Came home with
-      crowns        3,000  +5,602  -2,385           6,217
+      crowns        3,000  +6,632  -2,565           7,067
       grain             0     +30     -30               0
 
-      After 324 in wages for 18 days, the voyage gained 2,893 crowns.
+      After 324 in wages for 18 days, the voyage gained 3,743 crowns.
     """
 }
 
@@ -404,7 +404,7 @@ fn hawk(lots: Int, opening_price: Int) -> (Int, Int) {
   var price = opening_price, crowns = 0
   for sold in 0..lots {
     if price == 1 { return (sold, crowns) }
-    price -= 1 + price / 120
+    price -= 1 + price / 121
     crowns += price
   }
 

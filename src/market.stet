@@ -40,7 +40,9 @@ pub fn Market.price(self, good: Good) -> Price { @prices[Int(good)] }
 
 // Each lot moves the price by about one part in a hundred, and changes hands at the new price.
 pub fn next_ask(price: Int) -> Int { price + 1 + price / 120 }
-pub fn next_bid(price: Int) -> Int { price - 1 - price / 120 }
+
+// This divides a price that next_ask has raised, so it takes 121 to undo that step exactly.
+pub fn next_bid(price: Int) -> Int { price - 1 - price / 121 }
 
 pub fn Market.sell(edit self, good: Good, offered: Size, floor: Price) -> Deal {
   claim result.good == good and result.lots <= offered
@@ -85,9 +87,6 @@ pub fn Market.buy(edit self, good: Good, wanted: Size, ceiling: Price, purse: In
   price_before = @price(good)
   var price = price_before, lots: Size = 0, crowns = 0
   while lots < wanted and next_ask(price) <= min(ceiling, purse - crowns) {
-    // Selling this lot back would leave the price no higher than it was.
-    proof deeper_is_dearer(next_ask(price) - tick(next_ask(price)), price)
-
     price = next_ask(price)
     lots += 1
     crowns += price
@@ -170,20 +169,21 @@ spec fn is_only_change(deal: Deal, before: Prices, after: Prices) -> Bool {
     }
 }
 
-spec fn tick(price: Int) -> Int { 1 + price / 120 }
+spec fn step_up(price: Int) -> Int { 1 + price / 120 }
+spec fn step_down(price: Int) -> Int { 1 + price / 121 }
 
 // The price once that many lots have been sold.
 spec fn fallen(price: Int, lots: Int) -> Int {
   if lots <= 0 { return price }
   last = fallen(price, lots - 1)
-  last - tick(last)
+  last - step_down(last)
 }
 
 // The price once that many lots have been bought.
 spec fn risen(price: Int, lots: Int) -> Int {
   if lots <= 0 { return price }
   last = risen(price, lots - 1)
-  last + tick(last)
+  last + step_up(last)
 }
 
 // Each lot changes hands at the price that it moves the market to.
@@ -203,13 +203,15 @@ pub spec fn depth(price: Int) -> Int {
 
   claim result >= 0
 
-  if price <= 1 { 0 } else { 1 + depth(price - tick(price)) }
+  if price <= 1 { 0 } else { 1 + depth(price - step_down(price)) }
 }
 
 proof fn deeper_is_dearer(low: Int, high: Int) {
   claim if low <= high { depth(low) <= depth(high) }
 
-  if 1 < low <= high { deeper_is_dearer(low - tick(low), high - tick(high)) }
+  if 1 < low <= high {
+    deeper_is_dearer(low - step_down(low), high - step_down(high))
+  }
 }
 
 // A ship's trading changed its cargo of the good by `loaded`, and the price from `before` to
@@ -224,7 +226,7 @@ pub proof fn landing_lowers_the_price(before: Int, after: Int, loaded: Int) {
   claim if loaded < 0 and is_felt(before, after, loaded) { after <= before + loaded }
 
   if loaded < -1 {
-    landing_lowers_the_price(before - tick(before), after, loaded + 1)
+    landing_lowers_the_price(before - step_down(before), after, loaded + 1)
   }
 
   deeper_is_dearer(before, after)

@@ -12,7 +12,7 @@ fn grain_at(price: Price) -> Market {
 test "each lot sold fetches less than the last, down to the floor" {
   var market = grain_at(124)
   deal = market.sell(:grain, 40, 117)
-  expect deal.lots == 4 and deal.crowns == 122 + 120 + 118 + 117
+  expect deal.lots == 5 and deal.crowns == 122 + 120 + 119 + 118 + 117
   expect market == grain_at(117)
 }
 

@@ -3,7 +3,7 @@
 set -eu
 
 # A voyage, and then the rest of the season.
-"$PROGRAM" --seed 5 > out <<'END'
+"$PROGRAM" --seed 15 > out <<'END'
 order wren sail fennick; buy grain max 110
 order wren sail corvessa; sell grain min 120 else dunmarrow min 100
 send wren 3000
@@ -11,7 +11,7 @@ wait 30
 wait 999
 END
 grep -q 'Corvessa    Fell back on Dunmarrow' out
-grep -q 'the voyage gained 2,893 crowns' out
+grep -q 'the voyage gained 3,743 crowns' out
 grep -q 'The books are closed on 31 Oct' out
 
 # Bytes that aren't text, and a last line with no ending.
