@@ -432,18 +432,19 @@ test "every ship's unsold cargo counts toward the note, to the last crown" {
   lines = game.respond("wait")
     .lines()
     .map(line => line.words().list().join(" "))
-    .last_items(7)
+    .last_items(8)
     .map(it => copy it)
-  expect lines[..6] == [
+  expect lines[..7] == [
     "The books are closed on 31 Oct.",
     "In the strongbox {cash.with_commas()}",
     "{salt} salt, sold at Aldermouth on 31 Oct {for_salt.with_commas()}",
+    "{110 - salt} salt, which found no buyer 0",
     "10 spice, sold at Aldermouth on 31 Oct {for_spice.with_commas()}",
     "The bank's note -50,000",
     "Balance {-lacking}",
   ]
 
-  expect lines[6].starts_with(if lacking == 0 { "You retire solvent" } else { "You are bankrupt" })
+  expect lines[7].starts_with(if lacking == 0 { "You retire solvent" } else { "You are bankrupt" })
 }
 
 // The only lines that may have a number without a port and a date. None of them gives a price that
