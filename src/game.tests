@@ -447,6 +447,34 @@ test "every ship's unsold cargo counts toward the note, to the last crown" {
   expect lines[7].starts_with(if lacking == 0 { "You retire solvent" } else { "You are bankrupt" })
 }
 
+type Load = Int where 0 <= it <= 50
+
+test "the closing figures list every lot that was aboard" (
+  loads: [(Good, Load); 3],
+  glut: (Good, u8),
+) {
+  var game = Game(1), aboard = Map<Text, Int>(), listed = Map<Text, Int>()
+  for ship in Ship.all {
+    (good, load) = loads[Int(ship)]
+    lots = Size(min(load, ship.hold))
+    var cargo: Cargo = [0; 6]
+    cargo[Int(good)] = lots
+    game.receive_windfall(ship, 20_000, cargo)
+    if lots > 0 { aboard.get_or_insert(good.name, 0) += lots }
+  }
+
+  // Someone else has sold here first, perhaps all that the market will take.
+  _ = game.world.auction(glut.0, glut.1)
+
+  for line in game.respond("retire").lines() {
+    if line.words().list() is [lots, good, ..] and good.ends_with(",") {
+      listed.get_or_insert(good.trim_suffix(","), 0) += number(lots)
+    }
+  }
+
+  expect listed == aboard
+}
+
 // The only lines that may have a number without a port and a date. None of them gives a price that
 // was seen in a market.
 const priceless = [
