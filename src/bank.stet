@@ -1,4 +1,5 @@
 // The note that the house owes, and the reckoning that ends the game.
+import ./account { Cargo }
 import ./calendar { Day, date }
 import ./market { Deal }
 
@@ -8,8 +9,8 @@ pub const due_day = 303  // 31 October.
 // Three ships earn far less than this on an average day, so it doesn't pay to keep them out.
 pub const daily_late_fee = 600
 
-// `auction` is the sale of whatever was still aboard the ships.
-pub data Reckoning { day: Day, cash: Int, auction: List<Deal> }
+// `cargo` is whatever was still aboard the ships, and `auction` is the sale of it.
+pub data Reckoning { day: Day, cash: Int, cargo: Cargo, auction: List<Deal> }
 
 fn Reckoning.days_late(self) -> Int { max(@day - due_day, 0) }
 
@@ -39,6 +40,10 @@ pub fn Reckoning.text(self, quay: Str) -> Text {
   lines.push(item("In the strongbox", @cash))
   for deal in @auction {
     lines.push(item("{deal.lots} {deal.good}, sold at {quay} on {date(@day)}", deal.crowns))
+    left = @cargo[Int(deal.good)] - deal.lots
+    if left > 0 {
+      lines.push(item("{left} {deal.good}, which found no buyer", 0))
+    }
   }
 
   lines.push(item("The bank's note", -note))
@@ -65,14 +70,16 @@ fn item(title: Str, crowns: Int) -> Text {
 }
 
 test "one crown short is bankrupt, and so is one day late with only the note" {
-  expect Reckoning { day: due_day, cash: note, auction: [] }.is_solvent()
-  expect not Reckoning { day: due_day, cash: note - 1, auction: [] }.is_solvent()
-  expect not Reckoning { day: due_day + 1, cash: note, auction: [] }.is_solvent()
+  expect Reckoning { day: due_day, cash: note, cargo: [0; 6], auction: [] }.is_solvent()
+  expect not Reckoning { day: due_day, cash: note - 1, cargo: [0; 6], auction: [] }.is_solvent()
+  expect not Reckoning { day: due_day + 1, cash: note, cargo: [0; 6], auction: [] }.is_solvent()
 }
 
 test "the printed verdict counts the late fees, to the last crown" {
   lacking = each(0, 1)
-  lines = Reckoning { day: due_day + 2, cash: 51_200 - lacking, auction: [] }.text("home").lines()
+  lines = Reckoning { day: due_day + 2, cash: 51_200 - lacking, cargo: [0; 6], auction: [] }.text(
+    "home"
+  ).lines()
   expect lines[3].words().list() == ["Fees", "for", "2", "days", "late", "-1,200"]
   expect lines[4].words().list() == ["Balance", "{-lacking}"]
   expect lines[5].starts_with(if lacking == 0 { "You retire solvent" } else { "You are bankrupt" })

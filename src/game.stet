@@ -1,4 +1,5 @@
 // Answers the player's lines. It uses no input or output of its own.
+import arrays
 import unicode/wrapping
 import ./atlas { Good, Ship }
 import ./bank { Reckoning }
@@ -124,15 +125,17 @@ fn Game.close_books(edit self) -> Text {
   }
 
   @is_over = true
-  Reckoning { day: @world.today, cash: @house.cash, auction }.text(atlas.home.title)
+  cargo = arrays.map(Good.all, good => @house.unsold(good))
+  Reckoning { day: @world.today, cash: @house.cash, cargo, auction }.text(atlas.home.title)
 }
 
-// They have today's date, the whole strongbox, and one sale at home of each good that's still
-// aboard.
+// They have today's date, the whole strongbox, every lot that's still aboard, and one sale at home
+// of each of those goods.
 spec fn are_closing_figures(figures: Reckoning, game: Game) -> Bool {
   prices = game.world.home_prices()
   figures.day == game.world.today
     and figures.cash == game.house.cash
+    and every good: Good { figures.cargo[Int(good)] == game.house.unsold(good) }
     and figures.auction.map(deal => deal.good) == Good.all.filter(it => game.house.unsold(it) > 0)
     and every deal in figures.auction {
       market.sells_off(deal, game.house.unsold(deal.good), prices[Int(deal.good)])
