@@ -6,6 +6,7 @@ test reworded {
   "sail home;; buy wool;"          => "sail Aldermouth; buy all wool"
   "buy 20 g max 90"                => "buy 20 grain max 90"
   "sell all wine min 1,200"        => "sell all wine min 1200"
+  "buy g max 90, else fen"         => "buy all grain max 90 else Fennick max 90"
   "sail c or d or k to sell grain" => "sail Corvessa or Dunmarrow or Kestrand to sell grain"
 }
 
@@ -25,6 +26,9 @@ test "an instruction that's unclear is refused, and not guessed at" {
     "sell grain max 90",
     "sell grain min 0",
     "sell grain 90",
+    "buy wine max 99,5",
+    "buy wine max 110,00",
+    "sell 1,2 grain",
     "sell grain else",
     "sell else fennick",
     "sell w",
