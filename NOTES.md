@@ -23,6 +23,7 @@ SPEC.md is a short brief. These are the readings that were chosen.
 - Only a price limit sends a captain to a fallback, even for one lot. A full hold or an empty purse doesn't. If the next lot is beyond both his limit and his purse, he goes, as long as he has a crown left. A sale with no limit has one of 1 crown, since no lot is given away.
 - In a choice of ports, a tie goes to the one named first. A port with no news is passed over, unless none has any.
 - Cargo that's unsold stays aboard for the next voyage. When the books close, it's sold at home for what it fetches. Any lots that are left once the price is down to 1 crown fetch nothing, and are listed as having found no buyer.
+- A number may have commas between its thousands, or one after it. With a comma anywhere else, it's refused.
 - Wages run from the day that a ship is sent, and can overdraw the strongbox. A purse can't.
 - `wait` stops when a ship comes home or the note falls due. With no number, it also stops at word of a new shortage.
 - No ship may be sent on or after 31 October. The books close by themselves once that day has come and every ship is home.

@@ -27,9 +27,14 @@ pub fn read_ship(word: Str) -> Ship { pick(word, "one of your ships", Ship.all, 
 
 pub fn read_good(word: Str) -> Good { pick(word, "a good", Good.all, it => it.name) }
 
+// Commas may mark the thousands, and one may follow the number. Any other is refused, since 99,5
+// doesn't mean 995.
 pub fn read_number(word: Str, least: Int) -> Int {
-  number = word.replace(",", "").to_int()
-  if number is some(valid) and valid >= least { return valid }
+  digits = word.trim_suffix(",")
+  if digits.replace(",", "").to_int() is some(number) and number >= least {
+    if not digits.has(',') or digits == number.with_commas() { return number }
+  }
+
   fail Mistake { message: "That needs a whole number, {least} or more." }
 }
 
