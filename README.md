@@ -34,7 +34,7 @@ The Wren comes home with this, having stumbled on a famine at her fallback port:
 
       After 324 in wages for 18 days, the voyage gained 3,743 crowns.
 
-A captain can also be left to choose, by whatever news has reached him: `sail corvessa or dunmarrow to sell grain`. Type `help` for every command.
+A captain can also be left to choose, by whatever news has reached him: `sail corvessa or dunmarrow to sell grain; sell grain`. The choice only picks the port, and the next instruction makes the sale. Type `help` for every command.
 
 ## What's proved
 The proofs are about the game's figures. They stop short of the words that you type and the words that are printed, and they don't rule out a crash.

@@ -40,7 +40,11 @@ pub fn help() -> Text {
     the price against him by about 1%, and he stops at your limit. If it's the limit
     that stops him, he takes the rest of the order to the next port after "else",
     and carries on from there. A limit stands until you write another, or "any".
+
     Given a choice of ports, he goes by the latest prices that have reached him.
+    That only picks the port, so write the buy or the sell as the next instruction.
+    When you're told what day to expect him, that counts on the first port of each
+    choice, and on no fallback.
 
     Crews are paid when they get home. Have every ship back by {date(bank.due_day)}, or the bank
     will charge {bank.daily_late_fee} crowns for each day that it's kept waiting.

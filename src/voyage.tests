@@ -102,6 +102,13 @@ test "a captain chooses by the news that has reached him" {
   expect destination(choice, news) == :jorrow
 }
 
+test "a choice only picks the port, and the next instruction makes the sale" {
+  choice = "sail cor or dun to sell grain"
+  expect story(choice, cargo: thirty_grain) == "to corvessa, to aldermouth"
+  expect story("{choice}; sell grain", cargo: thirty_grain)
+    == "to corvessa, corvessa: sell 30 (finished), to aldermouth"
+}
+
 test "no line trades more lots than it names" (instructions: List<Instruction>, purse: u16) {
   entries = sail(instructions, purse, thirty_grain).entries
   for line, instruction in instructions {
