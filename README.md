@@ -46,8 +46,8 @@ The proofs are about the game's figures. They stop short of the words that you t
 - As many ships sail from a port each day, or end their voyage at home, as landed there. Weather adds three days to a crossing at most.
 
 **Captains**
-- A captain's account takes his instructions from first to last, skips none, and goes to a fallback port exactly when a price limit stopped him and there's one left to try. No trade breaks its limit, and a voyage only ends at home.
-- A line trades the lots that it names, counting its fallback ports, or all that he can if it names none. If it trades fewer, the reason in the account is true.
+- A captain's account takes his instructions from first to last, skips none, and goes to a fallback port exactly when a price limit stopped him and there's one left to try. A buyer only passes it up if his hold is full or he hasn't a crown left, and a sale with no limit has one of 1 crown. No trade breaks its limit, and a voyage only ends at home.
+- A line trades the lots that it names, counting its fallback ports, or all that he can if it names none. If it trades fewer, he had no more to sell, or the reason in the account is true.
 - A choice of ports weighs the latest price that's known where he is from each of them, and no other. He goes to the best, and a tie goes to the one named first.
 - Each entry has the day and the port in which it was made. Its lots, crowns and prices are just what happened to that port's market.
 
@@ -57,7 +57,7 @@ The proofs are about the game's figures. They stop short of the words that you t
 
 **Prices**
 - Every lot that's sold lowers the price, and every lot that's bought raises it. Each changes hands at the price that it moves the market to, and no other good's price moves.
-- Nobody gets round that. If a day's ships, yours or your rivals', leave more of a good in a port than they take away, it closes below that morning's price by at least a crown a lot. If they take away more than they leave, it closes above it. The closing auction lowers it too.
+- Nobody gets round that. If a day's ships, yours or your rivals', leave more of a good in a port than they take away, it closes below that morning's price by at least a crown a lot. The closing auction lowers it too. If the ships take away more than they leave, in whatever order they trade, it closes above the morning's price.
 
 **The ending**
 - You may retire exactly when every ship is home and the strongbox holds the note. A wait ends the game exactly when it finishes with the note due and every ship home.
@@ -74,6 +74,7 @@ The proofs are about the game's figures. They stop short of the words that you t
 - That the screen gives nothing away. Two games that differ in one port are played side by side, with your ships at sea, and all that you're shown has to match until a ship brings word.
 - That every ship's mail is landed and passed on. Each port's reports are compared with a plain model.
 - That every price on the screen has its place and date, and the right ones. Each is read back and compared with a record of what really happened, and the closing auction with sums of its own.
+- That the closing figures list every lot that was aboard, sold or not.
 - That typed instructions are read as meant, and are the ones that the captain is given.
 - That a voyage's purse is carried unchanged from port to port, and its account is settled once, on the day that it comes home.
 - That letters and accounts are printed in full and in order, add up, and agree with the wages, the strongbox and the closing figures.

@@ -6,7 +6,7 @@ import ./market { Deal }
 pub const note = 50_000
 pub const due_day = 303  // 31 October.
 
-// Three ships earn far less than this on an average day, so it doesn't pay to keep them out.
+// Three ships on good rounds earn about 500 a day, so it doesn't pay to keep them out.
 pub const daily_late_fee = 600
 
 // `cargo` is whatever was still aboard the ships, and `auction` is the sale of it.
