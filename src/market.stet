@@ -237,6 +237,4 @@ pub proof fn landing_lowers_the_price(before: Int, after: Int, loaded: Int) {
 pub proof fn loading_raises_the_price(before: Int, after: Int, loaded: Int) {
   about is_felt(before, after, loaded)
   claim if loaded > 0 and is_felt(before, after, loaded) { after > before }
-
-  deeper_is_dearer(after, before)
 }
