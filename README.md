@@ -46,7 +46,7 @@ The proofs are about the game's figures. They stop short of the words that you t
 - As many ships sail from a port each day, or end their voyage at home, as landed there. Weather adds three days to a crossing at most.
 
 **Captains**
-- A captain's account takes his instructions from first to last, skips none, and goes to a fallback port exactly when a price limit stopped him and there's one left to try. A buyer only passes it up if his hold is full or he hasn't a crown left, and a sale with no limit has one of 1 crown. No trade breaks its limit, and a voyage only ends at home.
+- A captain's account takes his instructions from first to last, skips none, and goes to a fallback port exactly when a price limit stopped him and there's one left to try. A price beyond the limit counts as that for any buyer who has lots still to buy, room for them and a crown left. A sale with no limit has one of 1 crown. No trade breaks its limit, and a voyage only ends at home.
 - A line trades the lots that it names, counting its fallback ports, or all that he can if it names none. If it trades fewer, he had no more to sell, or the reason in the account is true.
 - A choice of ports weighs the latest price that's known where he is from each of them, and no other. He goes to the best, and a tie goes to the one named first.
 - Each entry has the day and the port in which it was made. Its lots, crowns and prices are just what happened to that port's market.
