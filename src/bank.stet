@@ -77,9 +77,8 @@ test "one crown short is bankrupt, and so is one day late with only the note" {
 
 test "the printed verdict counts the late fees, to the last crown" {
   lacking = each(0, 1)
-  lines = Reckoning { day: due_day + 2, cash: 51_200 - lacking, cargo: [0; 6], auction: [] }.text(
-    "home"
-  ).lines()
+  figures = Reckoning { day: due_day + 2, cash: 51_200 - lacking, cargo: [0; 6], auction: [] }
+  lines = figures.text("home").lines()
   expect lines[3].words().list() == ["Fees", "for", "2", "days", "late", "-1,200"]
   expect lines[4].words().list() == ["Balance", "{-lacking}"]
   expect lines[5].starts_with(if lacking == 0 { "You retire solvent" } else { "You are bankrupt" })

@@ -1,6 +1,6 @@
 // Answers the player's lines. It uses no input or output of its own.
-import arrays
 import unicode/wrapping
+import ./account { Cargo }
 import ./atlas { Good, Ship }
 import ./bank { Reckoning }
 import ./books
@@ -124,8 +124,10 @@ fn Game.close_books(edit self) -> Text {
     if lots > 0 { auction.push(@world.auction(good, lots)) }
   }
 
+  var cargo: Cargo = [0; 6]
+  for good in Good.all { cargo[Int(good)] = @house.unsold(good) }
+
   @is_over = true
-  cargo = arrays.map(Good.all, good => @house.unsold(good))
   Reckoning { day: @world.today, cash: @house.cash, cargo, auction }.text(atlas.home.title)
 }
 
