@@ -2,15 +2,9 @@
 
 ## Open questions
 SPEC.md is a short brief. These are the readings that were chosen.
-- **What does "retire solvent" take?** The house owes the bank a note that falls due at the end of one season. Solvent means that the strongbox, with what the unsold cargo fetches, covers it and any late fees.
-- **Are rumors ever false?** No. A rumor is a true report that has grown old, and rival merchants take it at face value.
-- **Can a game be saved?** The brief doesn't ask for it, so no. The same seed and the same commands give the same game.
-- **Should "sail A or B to sell grain" also sell it?** It only picks the port, so that the next instruction can give the lots and the limit. It could sell everything there.
-- **Should a captain with a few crowns left try his fallback?** He does, as he was told to, though he may buy nothing there. He could give up below some sum.
 - **Should the lateness warning allow for choices and fallbacks?** It counts on the first port of each choice, and no fallback, so a ship that was sent with no warning can still be late. It could go by the longest route.
 - **Should the house remember cargoes that have dropped off the shipping lists?** A list goes back 12 days, and "Known to have sailed for it" counts only the latest lists. So the count can fall with no fresh word from the shortage. The house could keep a tally of its own.
 - **Should a captain who calls at home in mid-voyage tell all that he has done?** He only writes of that call, which overtakes the letter from his last port, and a wait doesn't stop for him. He could hand over his account so far.
-- **Should a sale with no limit go to its fallback once the price is down to 1 crown?** It does, and the account says "Too cheap". He could stay and keep the rest, or give it away.
 
 ## Rules that must always hold
 1. Nobody, whether a rival, a captain or I, learns anything from another port before a ship has carried it here.
@@ -23,15 +17,19 @@ SPEC.md is a short brief. These are the readings that were chosen.
 ## Other rules
 - Each lot changes hands at the price that it moves the market to, so the first lot bought costs a little more than the price shown. Selling a lot straight back returns the price to just where it was. A price never falls below 1 crown.
 - Prices drift back toward their usual level. A shortage lasts 30 to 50 days, or until cargoes bring the price to within a quarter of usual. A glut is two thirds of usual or less.
+- A rumor is a true report that has grown old, and rival merchants take it at face value.
 - Weather can add up to three days to a crossing, and never shortens one. No ship is ever lost.
 - A ship that's sent begins the next morning. Every ship trades and sails on the day that it lands. Ships that land together trade in the order that they sailed.
 - A port keeps only the latest report from each port, and the latest letter from each captain. So a letter that's overtaken is never read, though the account has all that was in it.
-- Only a price limit sends a captain to a fallback, even for one lot. A full hold or an empty purse doesn't. If the next lot is beyond both his limit and his purse, he goes, as long as he has a crown left. A sale with no limit has one of 1 crown, since no lot is given away.
+- Only a price limit sends a captain to a fallback, even for one lot. A full hold or an empty purse doesn't. If the next lot is beyond both his limit and his purse, he goes, as long as he has a crown left. That holds even if he may buy nothing there.
+- A sale with no limit has one of 1 crown, since no lot is given away. At that price he goes to his fallback, and the account says "Too cheap".
 - A captain who has fewer lots aboard than he's told to sell sells those, and his account only remarks on it if he had none.
-- In a choice of ports, a tie goes to the one named first. A port with no news is passed over, unless none has any.
+- A choice of ports only picks the port, and makes no trade. A tie goes to the one named first. A port with no news is passed over, unless none has any.
 - Cargo that's unsold stays aboard for the next voyage. When the books close, it's sold at home for what it fetches. Any lots that are left once the price is down to 1 crown fetch nothing, and are listed as having found no buyer.
 - A number may have commas between its thousands, or one after it. With a comma anywhere else, it's refused.
 - Wages run from the day that a ship is sent, and can overdraw the strongbox. A purse can't.
 - `wait` stops when a ship comes home or the note falls due. With no number, it also stops at word of a new shortage.
 - No ship may be sent on or after 31 October. The books close by themselves once that day has come and every ship is home.
 - Retiring early takes every ship at home, and the whole note in the strongbox.
+- Solvent means that the strongbox, with what the unsold cargo fetches, covers the note and any late fees.
+- A game can't be saved. The same seed and the same commands give the same game.
