@@ -1,8 +1,11 @@
 // The warning that a ship could be home after the note falls due.
-import ./game { Game }
+import ./atlas { Port, Ship, home, sailing_days }
+import ./calendar { date }
+import ./game { Game, house_of, world_of }
+import ./orders { Instruction }
 
-fn warning(date: Str) -> Text {
-  "At worst he could be home as late as {date}, after the note falls due."
+fn warning(day: Str) -> Text {
+  "At worst he could be home as late as {day}, after the note falls due."
 }
 
 test "a fallback or a choice that could make a ship late is warned of, before she's sent" {
@@ -46,4 +49,98 @@ test "forty choices in a row are answered, though their routes are too many to t
   var played = Game(15)
   choices = "sail fennick or corvessa or dunmarrow to buy salt;".repeat(40)
   expect played.respond("order marigold {choices}").ends_with(warning("28 Feb 1722"))
+}
+
+type Lines = List<Instruction> where 1 <= it.size <= 4
+
+fn typed(lines: [Instruction]) -> Text { lines.map(it => it.text()).join("; ") }
+
+// Every list of ports that the lines could take a captain through, from home and back.
+fn routes(lines: [Instruction]) -> List<List<Port>> {
+  var found: List<List<Port>> = [[home]]
+  for line in lines + [:sail(home)] {
+    ways: List<List<Port>> = match line {
+      :sail(to) => [[to]]
+      :choose(choice) => Port.all.filter(it => choice.ports.has(it)).map(it => List.filled(1, it))
+      :trade(trade) => List.filled_by(trade.fallbacks.size + 1, count => {
+        trade.fallbacks[..count].map(it => it.to)
+      })
+    }
+
+    found = found.flat_map(route => ways.map(way => route + way))
+  }
+
+  found
+}
+
+fn days_in_foul_weather(route: [Port]) -> Int {
+  var days = 0
+  for at in 1..route.size {
+    if route[at] != route[at - 1] { days += sailing_days(route[at - 1], route[at]) + 3 }
+  }
+
+  days
+}
+
+type DaysLeft = Int where 1 <= it <= 100
+
+test "each reply warns of the last day of the longest route, just if that's too late" (
+  ship: Ship,
+  lines: Lines,
+  days_left: DaysLeft,
+) {
+  set_time_limit(120s)
+  var played = Game(1)
+  _ = played.respond("wait {244 - days_left}")
+  longest = routes(lines).map(days_in_foul_weather).max() else panic("there's always a route")
+  worst = Size(world_of(played).today + 1 + longest)
+  warnings: List<Text> = if worst > 303 { [warning(date(worst))] } else { [] }
+
+  _ = played.respond("order {ship} sail jorrow")
+  _ = played.respond("order {ship} {typed(lines)}")
+  for command in ["strike {ship} 1", "order {ship}"] {
+    expect played.respond(command).lines()[lines.size + 2..].map(it => copy it) == warnings
+  }
+
+  expect played.respond("send {ship} 0").lines()[2..].map(it => copy it) == warnings
+}
+
+test "a ship that's sent on the last day with no warning is home by 31 October" (
+  seed: u16,
+  ship: Ship,
+  lines: Lines,
+) {
+  set_time_limit(120s)
+  var idle = Game(seed), unwarned: Game? = none
+  _ = idle.respond("wait 120")
+  _ = idle.respond("order {ship} buy 10 wool; {typed(lines)}")
+  while not idle.is_over {
+    var sent = copy idle
+    if sent.respond("send {ship} 3000").contains("after the note falls due") { break }
+    unwarned = sent
+    _ = idle.respond("wait 1")
+  }
+
+  var played = unwarned else return
+  _ = played.respond("wait 999")
+  expect house_of(played).is_fleet_home() and world_of(played).today <= 303
+}
+
+test "instructions that are copied out again are warned of too" {
+  var played = Game(15)
+  for line in ["order wren sail dun", "send wren 0", "wait 99"] { _ = played.respond(line) }
+  expect played.respond("again wren").ends_with("Then come home.")
+
+  _ = played.respond("wait {302 - world_of(played).today}")
+  expect played.respond("again wren").ends_with("Then come home.\n{warning("12 Nov")}")
+}
+
+test "there's no warning with nothing written, or once no ship may be sent" {
+  var played = Game(15)
+  for line in ["wait 243", "order wren sail jor", "send wren 0"] { _ = played.respond(line) }
+  expect played.respond("order petrel sail dun").ends_with(warning("12 Nov"))
+  expect played.respond("strike petrel").ends_with(orders.forms)
+
+  _ = played.respond("wait 1")
+  expect played.respond("order petrel sail dun").ends_with("Then come home.")
 }
