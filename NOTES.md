@@ -2,7 +2,6 @@
 
 ## Open questions
 SPEC.md is a short brief. These are the readings that were chosen.
-- **Should the lateness warning allow for choices and fallbacks?** It counts on the first port of each choice, and no fallback, so a ship that was sent with no warning can still be late. It could go by the longest route.
 - **Should the house remember cargoes that have dropped off the shipping lists?** A list goes back 12 days, and "Known to have sailed for it" counts only the latest lists. So the count can fall with no fresh word from the shortage. The house could keep a tally of its own.
 - **Should a captain who calls at home in mid-voyage tell all that he has done?** He only writes of that call, which overtakes the letter from his last port, and a wait doesn't stop for him. He could hand over his account so far.
 
@@ -13,6 +12,7 @@ SPEC.md is a short brief. These are the readings that were chosen.
 4. At the end of a voyage, cash and cargo reconcile exactly: what went out, plus what came in, less what was paid or sold, is what comes home.
 5. Every sale pushes the local price down, whoever makes it.
 6. I retire solvent only if I can pay all that I owe.
+7. A ship that's sent with no warning is home by 31 October.
 
 ## Other rules
 - Each lot changes hands at the price that it moves the market to, so the first lot bought costs a little more than the price shown. Selling a lot straight back returns the price to just where it was. A price never falls below 1 crown.
@@ -29,6 +29,8 @@ SPEC.md is a short brief. These are the readings that were chosen.
 - A number may have commas between its thousands, or one after it. With a comma anywhere else, it's refused.
 - Wages run from the day that a ship is sent, and can overdraw the strongbox. A purse can't.
 - `wait` stops when a ship comes home or the note falls due. With no number, it also stops at word of a new shortage.
+- A captain's worst day is the latest that he could be home if sent today: by any port of each choice, any number of each line's fallbacks in their order, and three days' weather on every crossing. Staying in a port is no crossing. Prices, limits, purse and cargo play no part.
+- If his worst day is after 31 October, `send` ends with a warning that gives it, and he still goes. So do `order`, `strike` and `again`, when they list instructions for a ship that's at the quay before 31 October.
 - No ship may be sent on or after 31 October. The books close by themselves once that day has come and every ship is home.
 - Retiring early takes every ship at home, and the whole note in the strongbox.
 - Solvent means that the strongbox, with what the unsold cargo fetches, covers the note and any late fees.

@@ -44,6 +44,8 @@ pub fn sailing_days(from: Port, to: Port) -> Int {
   max(across, down) + (min(across, down) + 1) / 2
 }
 
+pub const longest_delay = 3  // The most days that weather adds to a crossing.
+
 pub proof fn no_detour_is_shorter(from: Port, via: Port, to: Port) {
   claim sailing_days(from, to) <= sailing_days(from, via) + sailing_days(via, to)
 }

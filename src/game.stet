@@ -44,15 +44,15 @@ fn Game.obey(edit self, command: Command) -> Text {
     :shipping(place) => letters.shipping_list(@world.home_news(), place)
     :order(ship, instructions) => {
       @house.write(ship, instructions)
-      books.draft(@house, ship)
+      @read_over(ship)
     }
     :strike(ship, line) => {
       @house.strike(ship, line)
-      books.draft(@house, ship)
+      @read_over(ship)
     }
     :again(ship) => {
       @house.write_again(ship)
-      books.draft(@house, ship)
+      @read_over(ship)
     }
     :fleet => books.fleet(@house, @world.home_news())
     :send(ship, purse) => @send(ship, purse)
@@ -68,17 +68,30 @@ fn Game.obey(edit self, command: Command) -> Text {
   }
 }
 
+fn Game.read_over(self, ship: Ship) -> Text { books.draft(@house, ship) + @late_warning(ship) }
+
+// A line to end a reply with, if the ship could be sent today and might then be home too late.
+fn Game.late_warning(self, ship: Ship) -> Text {
+  berth = @house.berth(ship)
+  if berth.away is not none or berth.draft.is_empty() or @world.today >= bank.due_day { return "" }
+
+  worst = @world.today + 1 + orders.longest_days(berth.draft)
+  if worst <= bank.due_day { return "" }
+  "\nAt worst he could be home as late as {date(worst)}, after the note falls due."
+}
+
 fn Game.send(edit self, ship: Ship, purse: Int) -> Text {
   if @world.today >= bank.due_day {
     fail Mistake { message: "The note is due, and the bank will let no ship leave." }
   }
 
   expected = @world.today + 1 + orders.planned_days(@house.berth(ship).draft)
+  warning = @late_warning(ship)
   @world.launch(@house.send(ship, purse, @world.today))
 
-  warning = if expected > bank.due_day { " That's after the note falls due." } else { "" }
+  remark = if expected > bank.due_day { " That's after the note falls due." } else { "" }
   "{ship.captain} takes your instructions and {purse.with_noun("crown")}, and begins in the morning.\n"
-    + "With fair winds and no change of plan, expect him on {date(expected)}.{warning}"
+    + "With fair winds and no change of plan, expect him on {date(expected)}.{remark}{warning}"
 }
 
 fn Game.retire(edit self) -> Text {

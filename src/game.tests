@@ -280,8 +280,10 @@ test "only a wait with no number stops at word of a new shortage" {
 test "a ship may be sent on 30 October, and is only warned of if she'll be late" {
   var game = Game(1)
   expect game.play(["wait 243", "order wren buy 1 salt", "send wren 0"]).ends_with("on 31 Oct.")
-  expect game.play(["order petrel sail fen", "send petrel 0"])
-    .ends_with("on 6 Nov. That's after the note falls due.")
+  expect game.play(["order petrel sail fen", "send petrel 0"]).ends_with("""
+    on 6 Nov. That's after the note falls due.
+    At worst he could be home as late as 12 Nov, after the note falls due.
+    """)
 }
 
 test "wages can overdraw the strongbox, and the debt counts at the close" {

@@ -167,7 +167,7 @@ fn next_call(round: [Port], here: Port) -> Port {
 table delay_for(roll: Int) -> Size {
   0..=13  => 0
   14..=18 => 1
-  else    => 3
+  else    => atlas.longest_delay
 }
 
 fn weather_delay(edit rng: random.Rng) -> Size { delay_for(rng.below(20)) }

@@ -138,3 +138,48 @@ pub fn planned_days(instructions: [Instruction]) -> Size {
 
   days + sailing_days(here, home)
 }
+
+// The longest that the ship could be at sea, whichever ports and fallbacks its captain takes, and
+// whatever the weather. There can be far too many routes to try, so this works back from the end.
+pub fn longest_days(instructions: [Instruction]) -> Size {
+  var to_go = Port.all.map(from => longest_crossing(from, home))
+  for instruction in reverse instructions {
+    to_go = match instruction {
+      :trade(trade) => with_fallbacks(trade.fallbacks, to_go)
+      :sail(to) => by_way_of([to], to_go)
+      :choose(choice) => by_way_of(choice.ports, to_go)
+    }
+  }
+
+  to_go[Int(home)]
+}
+
+// For each Port, the most days that the rest of a voyage could take from there.
+type DaysToGo = List<Size>
+
+// The days to go, if the ship first sails for any one of `ports`.
+fn by_way_of(ports: [Port], after: DaysToGo) -> DaysToGo {
+  Port.all.map(from => {
+    var most: Size = 0
+    for to in ports {
+      most = max(most, longest_crossing(from, to) + after[Int(to)])
+    }
+
+    most
+  })
+}
+
+// The days to go, if the ship first takes any number of the fallbacks, in their order.
+fn with_fallbacks(fallbacks: [Fallback], after: DaysToGo) -> DaysToGo {
+  var to_go = copy after
+  for fallback in reverse fallbacks {
+    falling_back = by_way_of([fallback.to], to_go)
+    to_go = Port.all.map(from => max(after[Int(from)], falling_back[Int(from)]))
+  }
+
+  to_go
+}
+
+fn longest_crossing(from: Port, to: Port) -> Size {
+  if from == to { 0 } else { sailing_days(from, to) + atlas.longest_delay }
+}

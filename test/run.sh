@@ -28,3 +28,14 @@ sed -n "/Captain Sable's account/,\$p" out > account
 test "$(grep -c 'Sailed for Fennick' account)" -eq 5000
 test "$(grep -c 'Corvessa    Sold' account)" -eq 5000
 grep -q 'You are bankrupt' out
+
+# The worst day is found without trying every route. The first crossing takes 6 days at worst, and
+# so does the last, and the 99,999 between them take 7 each.
+{
+  printf 'order wren '
+  yes 'sail fen or cor to buy salt;' | head -n 50000 | tr -d '\n'
+  printf 'sell salt'
+  yes ' else fen else cor' | head -n 25000 | tr -d '\n'
+  printf '\nsend wren 0\n'
+} | "$PROGRAM" --seed 1 > out
+test "$(grep -c '^At worst he could be home as late as 27 Dec 3638,' out)" -eq 2
