@@ -2,7 +2,6 @@
 
 ## Open questions
 SPEC.md is a short brief. These are the readings that were chosen.
-- **Should the house remember cargoes that have dropped off the shipping lists?** A list goes back 12 days, and "Known to have sailed for it" counts only the latest lists. So the count can fall with no fresh word from the shortage. The house could keep a tally of its own.
 - **Should a captain who calls at home in mid-voyage tell all that he has done?** He only writes of that call, which overtakes the letter from his last port, and a wait doesn't stop for him. He could hand over his account so far.
 
 ## Rules that must always hold
@@ -13,6 +12,7 @@ SPEC.md is a short brief. These are the readings that were chosen.
 5. Every sale pushes the local price down, whoever makes it.
 6. I retire solvent only if I can pay all that I owe.
 7. A ship that's sent with no warning is home by 31 October.
+8. The count of cargoes that have sailed for a shortage never falls until there's later word from that port.
 
 ## Other rules
 - Each lot changes hands at the price that it moves the market to, so the first lot bought costs a little more than the price shown. Selling a lot straight back returns the price to just where it was. A price never falls below 1 crown.
@@ -21,6 +21,7 @@ SPEC.md is a short brief. These are the readings that were chosen.
 - Weather can add up to three days to a crossing, and never shortens one. No ship is ever lost.
 - A ship that's sent begins the next morning. Every ship trades and sails on the day that it lands. Ships that land together trade in the order that they sailed.
 - A port keeps only the latest report from each port, and the latest letter from each captain. So a letter that's overtaken is never read, though the account has all that was in it.
+- `news PORT` lists the cargoes of 12 days. "Known to have sailed for it", in `news` and in a wait's headlines, counts once each cargo that those lists could have shown me on any day since 1 March, whether I looked or not. It leaves out one that could have landed by the date of the shortage's report. Only the house keeps that count, and rivals and captains don't know it.
 - Only a price limit sends a captain to a fallback, even for one lot. A full hold or an empty purse doesn't. If the next lot is beyond both his limit and his purse, he goes, as long as he has a crown left. That holds even if he may buy nothing there.
 - A sale with no limit has one of 1 crown, since no lot is given away. At that price he goes to his fallback, and the account says "Too cheap".
 - A captain who has fewer lots aboard than he's told to sell sells those, and his account only remarks on it if he had none.

@@ -13,15 +13,19 @@ import ./letters
 import ./logbook
 import ./market
 import ./orders
+import ./tally { Tally }
 import ./words { Mistake }
 import ./world { Arrival, World }
 
-pub type Game { world: World, house: House, pub readonly is_over: Bool = false }
+pub type Game { world: World, house: House, tally: Tally, pub readonly is_over: Bool = false }
 
 pub fn Game.new(seed: Int) -> Game {
   var world = World(seed)
   while world.today < calendar.opening_day { _ = world.pass_day() }
-  Game { world, house: House() }
+
+  var tally = Tally()
+  tally.update(world.home_news())
+  Game { world, house: House(), tally }
 }
 
 pub fn Game.prompt(self) -> Text {
@@ -40,7 +44,7 @@ fn Game.obey(edit self, command: Command) -> Text {
 
   match command {
     :prices => letters.price_table(@world.home_news())
-    :news => letters.rumors(@world.home_news())
+    :news => letters.rumors(@world.home_news(), @tally)
     :shipping(place) => letters.shipping_list(@world.home_news(), place)
     :order(ship, instructions) => {
       @house.write(ship, instructions)
@@ -193,7 +197,8 @@ data Events { has_homecoming: Bool, has_new_shortage: Bool }
 fn Game.pass_day(edit self, edit lines: List<Text>) -> Events {
   yesterday = copy @world.home_news()
   seen = @world.pass_day()
-  headlines = letters.headlines(yesterday, @world.home_news())
+  @tally.update(@world.home_news())
+  headlines = letters.headlines(yesterday, @world.home_news(), @tally)
 
   var told = copy headlines.lines
   for account in seen.accounts {

@@ -2,7 +2,8 @@
 import unicode
 import ./atlas { Good, Port, sailing_days }
 import ./calendar { date }
-import ./news { Clearance, News, Quote, Report }
+import ./news { News, Quote, Report }
+import ./tally { Tally }
 
 pub fn price_table(news: News) -> Text {
   var heading: List<Text> = ["Port", "Sail", "Dated", "Age"]
@@ -32,11 +33,11 @@ fn mark(report: Report, good: Good) -> Text {
 }
 
 // Every shortage and glut that the latest reports tell of.
-pub fn rumors(news: News) -> Text {
+pub fn rumors(news: News, tally: Tally) -> Text {
   var lines = List<Text>()
   reports = news.reports.values().sorted_by(report => -report.day)
   for report in reports {
-    if report.shortage is some(good) { lines.extend(shortage_lines(news, report, good)) }
+    if report.shortage is some(good) { lines.extend(shortage_lines(news, tally, report, good)) }
   }
 
   for report in reports {
@@ -48,33 +49,19 @@ pub fn rumors(news: News) -> Text {
   if lines.is_empty() { "There's no word of any shortage or glut." } else { lines.join("\n") }
 }
 
-fn shortage_lines(news: News, report: Report, good: Good) -> List<Text> {
+fn shortage_lines(news: News, tally: Tally, report: Report, good: Good) -> List<Text> {
   title = if good == :grain { "FAMINE" } else { "SHORTAGE" }
   days = news.day - report.day
   age = if days == 0 { "" } else { " The news is {days.with_noun("day")} old." }
   var lines: List<Text> = ["{title}: {report.quote(good).text()}.{age}"]
 
-  rush = cargoes_bound_for(news, report, good)
+  rush = tally.bound_for(report.place, good)
   if not rush.is_empty() {
     lots = rush.sum(clearance => clearance.lots).with_noun("lot")
     lines.push("  Known to have sailed for it: {rush.size.with_noun("ship")} with {lots}.")
   }
 
   lines
-}
-
-// The cargoes that are on a shipping list, and can't have landed by the date of the report.
-fn cargoes_bound_for(news: News, report: Report, good: Good) -> List<Clearance> {
-  var found = List<Clearance>()
-  for origin, list in news.reports {
-    found.extend(list.cleared.filter(it => {
-      it.to == report.place
-        and it.good == good
-        and it.day + sailing_days(origin, it.to) > report.day
-    }))
-  }
-
-  found
 }
 
 pub fn shipping_list(news: News, place: Port) -> Text {
@@ -91,7 +78,7 @@ pub fn shipping_list(news: News, place: Port) -> Text {
 // What a day's mail has changed about the shortages.
 pub data Headlines { lines: List<Text> = [], has_new_shortage: Bool = false }
 
-pub fn headlines(before: News, after: News) -> Headlines {
+pub fn headlines(before: News, after: News, tally: Tally) -> Headlines {
   var found = Headlines {}
   for place, report in after.reports {
     was_short_of = before.reports.get(place)?.shortage
@@ -99,7 +86,7 @@ pub fn headlines(before: News, after: News) -> Headlines {
 
     if was_short_of is some(good) { found.lines.push(relief(report, good)) }
     if report.shortage is some(good) {
-      found.lines.extend(shortage_lines(after, report, good))
+      found.lines.extend(shortage_lines(after, tally, report, good))
       found.has_new_shortage = true
     }
   }

@@ -1,4 +1,5 @@
 import ./market { Market }
+import ./news { Clearance }
 
 // Brings a market's report, as of that day, straight to the counting house.
 fn deliver(edit news: News, market: Market, day: Size, cleared: [Clearance] = []) {
@@ -36,7 +37,9 @@ test "a famine is told with the cargoes that are still on their way to it" {
   cleared = [grain_for(:kestrand, 5), grain_for(:kestrand, 6), grain_for(:lantry, 9)]
   deliver(edit news, Market(:fennick), 14, cleared)
 
-  expect rumors(news) == """
+  var tally = Tally()
+  tally.update(news)
+  expect rumors(news, tally) == """
     FAMINE: grain 330 at Kestrand on 11 Jan. The news is 7 days old.
       Known to have sailed for it: 1 ship with 50 lots.
     """
@@ -56,15 +59,15 @@ test "a famine makes the headlines once, and again when it has become a glut" {
   var news = News(:aldermouth)
   quiet = copy news
   deliver(edit news, famine(), 10)
-  expect headlines(quiet, news).has_new_shortage
+  expect headlines(quiet, news, Tally()).has_new_shortage
 
   hungry = copy news
   deliver(edit news, famine(), 12)
-  expect headlines(hungry, news) == Headlines {}
+  expect headlines(hungry, news, Tally()) == Headlines {}
 
   var swamped = Market(:kestrand)
   _ = swamped.sell(:grain, 200, 50)
   deliver(edit news, swamped, 20)
-  expect headlines(hungry, news)
+  expect headlines(hungry, news, Tally())
     == Headlines { lines: ["The shortage has turned to a glut: grain 50 at Kestrand on 21 Jan."] }
 }

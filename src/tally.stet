@@ -1,0 +1,32 @@
+// The cargoes that the counting house has read of in the shipping lists. They're remembered after
+// they've dropped off those lists, and no ship carries them away as news.
+import ./atlas { Good, Port, sailing_days }
+import ./news { Clearance, News }
+
+data Shipment { from: Port, clearance: Clearance }
+
+pub type Tally { shipments: Set<Shipment> = Set() }
+
+pub fn Tally.new() -> Tally { Tally {} }
+
+// Takes in a day's lists, and leaves out whatever could have landed by the latest word from the
+// port that it sailed for. That word only gets later, so such a cargo would never count again.
+pub fn Tally.update(edit self, news: News) {
+  @shipments.retain(it => not could_have_landed(it.from, it.clearance, news))
+  for from, report in news.reports {
+    for clearance in report.cleared {
+      if not could_have_landed(from, clearance, news) {
+        @shipments.add(Shipment { from, clearance })
+      }
+    }
+  }
+}
+
+fn could_have_landed(from: Port, clearance: Clearance, news: News) -> Bool {
+  news.reports.get(clearance.to) is some(report)
+    and clearance.day + sailing_days(from, clearance.to) <= report.day
+}
+
+pub fn Tally.bound_for(self, place: Port, good: Good) -> List<Clearance> {
+  @shipments.map(it => it.clearance).filter(it => it.to == place and it.good == good)
+}
