@@ -1,5 +1,9 @@
 // What the captains write home, as the player reads it.
-import ./game { Game }
+import ./atlas { Ship, home }
+import ./calendar { date }
+import ./game { Game, house_of, world_of }
+import ./orders { Instruction }
+import ./world
 
 fn play(edit played: Game, lines: [Str]) -> Text {
   var answer = ""
@@ -34,4 +38,65 @@ test "a captain who calls at home tells what he has done since he last sailed fr
 
   // The wait didn't stop for him, and he kept his purse.
   expect played.prompt() == "-- Aldermouth, 17 Mar. Strongbox: 6,000 crowns. --"
+}
+
+// The dated lines that follow the heading, if the screen has it.
+fn lines_under(heading: Str, screen: Str) -> List<Text> {
+  (_, some(rest)) = screen.cut_text("{heading}\n") else return []
+  var lines = List<Text>()
+  for line in rest.lines() {
+    if not line.starts_with("  ") { break }
+    lines.push(line)
+  }
+
+  lines
+}
+
+fn date_of(line: Str) -> Str { line.trim().cut_text("  ").0 }
+
+type Outing = List<Instruction> where it.size <= 3
+type Outings = List<Outing> where 1 <= it.size <= 3
+
+test "a letter from home has all since he last sailed from there, and any other just that call" (
+  seed: u16,
+  ship: Ship,
+  outings: Outings,
+) {
+  set_time_limit(120s)
+  var played = Game(seed), letters = List<List<Text>>()
+  for outing in outings {
+    _ = played.respond("order {ship} {outing.map(it => it.text()).join("; ")}; sail home")
+  }
+
+  _ = play(edit played, ["order {ship} buy 1 salt; sail dun", "send {ship} 3000"])
+  heading = "{ship.captain} of the {ship.title} writes:"
+  var calls_at_home = List<(Text, List<Text>)>()
+  while house_of(played).berth(ship).away is not none {
+    is_calling = world.landing_tomorrow(world_of(played), ship) == home
+    letter = lines_under(heading, played.respond("wait 1"))
+    if not letter.is_empty() {
+      expect lines_under(heading, played.respond("fleet")) == letter
+    }
+
+    if is_calling {
+      calls_at_home.push((date(world_of(played).today), letter))
+    } else if not letter.is_empty() {
+      letters.push(letter)
+    }
+  }
+
+  account = lines_under("account of the {ship.title}'s voyage:", played.respond("account {ship}"))
+
+  // Between them, the letters from home tell the account once over, each as far as its own day. The
+  // last call ends the voyage, and has no letter.
+  var told = List<Text>()
+  for (day, letter) in calls_at_home[..calls_at_home.size - 1] {
+    told.extend(letter)
+    last = account.find_last_where(line => date_of(line) == day) else panic("he sailed that day")
+    expect told == account[..=last]
+  }
+
+  for letter in letters {
+    expect letter == account.filter(line => date_of(line) == date_of(letter[0]))
+  }
 }
