@@ -1,8 +1,7 @@
 # Notes
 
 ## Open questions
-SPEC.md is a short brief. These are the readings that were chosen.
-- **Should a captain who calls at home in mid-voyage tell all that he has done?** He only writes of that call, which overtakes the letter from his last port, and a wait doesn't stop for him. He could hand over his account so far.
+None.
 
 ## Rules that must always hold
 1. Nobody, whether a rival, a captain or I, learns anything from another port before a ship has carried it here.
@@ -20,6 +19,7 @@ SPEC.md is a short brief. These are the readings that were chosen.
 - A rumor is a true report that has grown old, and rival merchants take it at face value.
 - Weather can add up to three days to a crossing, and never shortens one. No ship is ever lost.
 - A ship that's sent begins the next morning. Every ship trades and sails on the day that it lands. Ships that land together trade in the order that they sailed.
+- A captain writes from each port that he sails from, of what he did there. From a call at home in mid-voyage, his letter has every line of his account since he last sailed from home, even those that I've read. He keeps his purse, and a wait doesn't stop for him.
 - A port keeps only the latest report from each port, and the latest letter from each captain. So a letter that's overtaken is never read, though the account has all that was in it.
 - `news PORT` lists the cargoes of 12 days. "Known to have sailed for it", in `news` and in a wait's headlines, counts once each cargo that those lists could have shown me on any day since 1 March, whether I looked or not. It leaves out one that could have landed by the date of the shortage's report. Only the house keeps that count, and rivals and captains don't know it.
 - Only a price limit sends a captain to a fallback, even for one lot. A full hold or an empty purse doesn't. If the next lot is beyond both his limit and his purse, he goes, as long as he has a crown left. That holds even if he may buy nothing there.
@@ -29,7 +29,7 @@ SPEC.md is a short brief. These are the readings that were chosen.
 - Cargo that's unsold stays aboard for the next voyage. When the books close, it's sold at home for what it fetches. Any lots that are left once the price is down to 1 crown fetch nothing, and are listed as having found no buyer.
 - A number may have commas between its thousands, or one after it. With a comma anywhere else, it's refused.
 - Wages run from the day that a ship is sent, and can overdraw the strongbox. A purse can't.
-- `wait` stops when a ship comes home or the note falls due. With no number, it also stops at word of a new shortage.
+- `wait` stops when a ship comes home from her voyage or the note falls due. With no number, it also stops at word of a new shortage.
 - A captain's worst day is the latest that he could be home if sent today: by any port of each choice, any number of each line's fallbacks in their order, and three days' weather on every crossing. Staying in a port is no crossing. Prices, limits, purse and cargo play no part.
 - If his worst day is after 31 October, `send` ends with a warning that gives it, and he still goes. So do `order`, `strike` and `again`, when they list instructions for a ship that's at the quay before 31 October.
 - No ship may be sent on or after 31 October. The books close by themselves once that day has come and every ship is home.

@@ -126,10 +126,10 @@ fn Harbor.do_business(edit self, edit vessel: Vessel) -> Port? {
   match edit vessel.business {
     :packet(round) => next_call(round, @news.place)
     :ours(voyage) => {
-      written = voyage.account.entries.size
+      start = letter_start(voyage.account, @news.place)
       next = voyage.call_at(edit @market, @news)
       if next is not none {
-        @news.post_letter(voyage.account.ship, voyage.account.entries[written..])
+        @news.post_letter(voyage.account.ship, voyage.account.entries[start..])
       }
 
       next
@@ -149,6 +149,15 @@ fn Harbor.do_business(edit self, edit vessel: Vessel) -> Port? {
       to
     }
   }
+}
+
+// Where in his account a captain who has just landed will begin his letter. At home he tells all
+// that he has done since he last sailed from there, and anywhere else just that call.
+fn letter_start(account: Account, place: Port) -> Size {
+  if place != home { return account.entries.size }
+
+  sailing = account.entries.find_last_where(entry => entry.place == home) else return 0
+  sailing + 1
 }
 
 pub fn Harbor.auction(edit self, good: Good, lots: Size) -> Deal {

@@ -25,7 +25,7 @@ pub fn Report.quote(self, good: Good) -> Quote {
 
 pub fn Quote.text(self) -> Text { "{@good} {@price} at {@place.title} on {date(@day)}" }
 
-// A captain's word of what he did in one port.
+// A captain's word of what he did in one port. One from home also tells all since he last left it.
 pub data Letter { place: Port, day: Day, entries: List<Entry> }
 
 // The latest word from each port, and from each of the player's ships, that has reached `place` by

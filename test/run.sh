@@ -29,6 +29,15 @@ test "$(grep -c 'Sailed for Fennick' account)" -eq 5000
 test "$(grep -c 'Corvessa    Sold' account)" -eq 5000
 grep -q 'You are bankrupt' out
 
+# If he calls at home after all that, his letter has all of it.
+{
+  printf 'order wren '
+  yes 'sail fen; buy 5 grain max 90; sail cor; sell grain;' | head -n 5000 | tr -d '\n'
+  printf 'sail home; sail dun\nsend wren 9000\nwait 999999\nwait 999999\n'
+} | "$PROGRAM" --seed 1 > out
+sed -n '/your Wren from Corvessa/,/Aldermouth  Sailed for Dunmarrow/p' out > letter
+test "$(grep -c 'Corvessa    Sold' letter)" -eq 5000
+
 # The worst day is found without trying every route. The first crossing takes 6 days at worst, and
 # so does the last, and the 99,999 between them take 7 each.
 {
