@@ -41,6 +41,7 @@ The proofs are about the game's figures. They stop short of the words that you t
 
 **News**
 - No market report or captain's letter is anywhere sooner than a ship could have brought it. A ship that lands adds only the news that it sailed with.
+- A captain who sails from a port leaves a letter there, whichever ship he has. It has every entry of that call, and at home, every entry since he last sailed from there. Landing a ship's mail loses no letter, except to one from the same captain that's at least as late.
 - What happens in a port on any day follows from that port and the ships that land there, and from nothing else. Ships that are still at sea are left untouched. The arrivals and accounts that reach you come from the home port's day alone.
 - Each day's report has the prices at which that market closed.
 - As many ships sail from a port each day, or end their voyage at home, as landed there. Weather adds three days to a crossing at most.
@@ -72,11 +73,12 @@ The proofs are about the game's figures. They stop short of the words that you t
 
 ## What's only tested
 - That the screen gives nothing away. Two games that differ in one port are played side by side, with your ships at sea, and all that you're shown has to match until a ship brings word.
-- That every ship's mail is landed and passed on. Each port's reports are compared with a plain model.
+- That every ship's mail is landed and passed on. Each port's reports and letters are compared with a plain model.
 - That every price on the screen has its place and date, and the right ones. Each is read back and compared with a record of what really happened, and the closing auction with sums of its own.
 - That the closing figures list every lot that was aboard, sold or not.
 - That typed instructions are read as meant, and are the ones that the captain is given.
 - That a voyage's purse is carried unchanged from port to port, and its account is settled once, on the day that it comes home.
+- That a letter from a call at home is shown on that day, and in `fleet`.
 - That letters and accounts are printed in full and in order, add up, and agree with the wages, the strongbox and the closing figures.
 - That no mix of buying and selling on one quay, on one day, makes money out of the same cargo.
 - How prices drift, how long shortages last, and when a wait stops for news or a homecoming.

@@ -100,3 +100,36 @@ test "a letter from home has all since he last sailed from there, and any other 
     expect letter == account.filter(line => date_of(line) == date_of(letter[0]))
   }
 }
+
+test "two captains' letters come by the same packet, and the fleet shows the Petrel's" {
+  var played = Game(15)
+  told = play(edit played, [
+    "order petrel buy 5 wool; sail dunmarrow; sell wool; sail jorrow",
+    "send petrel 1000",
+    "order marigold sail dunmarrow; sail jorrow",
+    "send marigold 0",
+    "wait 20",
+  ])
+
+  expect told.starts_with("""
+    == 2 Mar.
+    Captain Thole of the Petrel writes:
+       2 Mar  Aldermouth  Bought 5 wool for 770 (price 148 to 158).
+       2 Mar  Aldermouth  Sailed for Dunmarrow.
+    Captain Oake of the Marigold writes:
+       2 Mar  Aldermouth  Sailed for Dunmarrow.
+    """)
+
+  from_dunmarrow = """
+    Captain Thole of the Petrel writes:
+       5 Mar  Dunmarrow   Sold 5 wool for 750 (price 156 to 146).
+       5 Mar  Dunmarrow   Sailed for Jorrow.
+    """
+  expect told.contains("""
+    == 15 Mar. Arrived: the packet Courier from Dunmarrow.
+    {from_dunmarrow}
+    Captain Oake of the Marigold writes:
+       5 Mar  Dunmarrow   Sailed for Jorrow.
+    """)
+  expect played.respond("fleet").contains("Then come home.\n{from_dunmarrow}\n\nThe Wren")
+}

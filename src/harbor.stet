@@ -123,6 +123,11 @@ fn Harbor.do_business(edit self, edit vessel: Vessel) -> Port? {
       and voyage.records_call(earlier, old @market.prices, @market.prices, old @news)
   }
 
+  // If he sails, he leaves a letter.
+  claim if result is not none and (old vessel).business is :ours(earlier) {
+    vessel.business is :ours(voyage) and has_written(voyage.account, earlier.account, @news)
+  }
+
   match edit vessel.business {
     :packet(round) => next_call(round, @news.place)
     :ours(voyage) => {
@@ -186,6 +191,21 @@ spec fn has_just_sailed(passage: Passage, news: News) -> Bool {
   passage.from() == news.place
     and passage.sailed_on() == news.day
     and 0 <= passage.due - news.day - sailing_days(news.place, passage.to) <= 3
+}
+
+// Today's letter from here is the end of his account. At home it takes up just after his last entry
+// there, and anywhere else, after what he had `on_landing`.
+spec fn has_written(account: Account, on_landing: Account, news: News) -> Bool {
+  letter = news.letters.get(account.ship) else return false
+  start = account.entries.size - letter.entries.size
+  if letter.place != news.place or letter.day != news.day { return false }
+  if not (0 <= start <= on_landing.entries.size) or letter.entries != account.entries[start..] {
+    return false
+  }
+
+  if news.place != home { return start == on_landing.entries.size }
+  (start == 0 or on_landing.entries[start - 1].place == home)
+    and every entry in on_landing.entries[start..] { entry.place != home }
 }
 
 pub spec fn Harbor.prices(self) -> Prices { @market.prices }

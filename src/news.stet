@@ -79,6 +79,13 @@ pub fn News.post_report(edit self, market: Market, cleared: [Clearance]) {
 
 pub fn News.post_letter(edit self, ship: Ship, entries: [Entry]) {
   claim identical(self, News { ..old self, letters: @letters })
+  claim @letters.get(ship) is some(letter)
+    and letter.place == @place
+    and letter.day == @day
+    and letter.entries == entries
+  claim every other: Ship {
+    other == ship or @letters.get(other) == (old @letters).get(other)
+  }
 
   @letters[ship] = Letter { place: @place, day: @day, entries: copy entries }
 }
@@ -104,6 +111,10 @@ pub fn News.receive(edit self, passage: Passage) {
     (old @letters).get(ship) == letter or passage.mail.letters.get(ship) == letter
   }
 
+  // No letter is lost, except to one from the same captain that's at least as late.
+  claim every ship, letter in old @letters { @has_letter_since(ship, letter.day) }
+  claim every ship, letter in passage.mail.letters { @has_letter_since(ship, letter.day) }
+
   for ship, letter in passage.mail.letters {
     proof atlas.no_detour_is_shorter(letter.place, passage.mail.place, @place)
     if @letters.get(ship) is some(known) and known.day >= letter.day { continue }
@@ -120,4 +131,8 @@ pub fn News.receive(edit self, passage: Passage) {
 spec fn later(known: Report?, brought: Report?) -> Report? {
   held = known else return brought
   if brought is some(fresh) and fresh.day > held.day { brought } else { known }
+}
+
+spec fn News.has_letter_since(self, ship: Ship, day: Day) -> Bool {
+  @letters.get(ship) is some(letter) and letter.day >= day
 }

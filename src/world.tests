@@ -1,3 +1,5 @@
+import ./orders
+
 fn world_on(day: Day, seed: Int) -> World {
   var world = World(seed)
   while world.today < day { _ = world.pass_day() }
@@ -38,6 +40,50 @@ test "a port knows the latest true report that ships could have relayed, and no 
     }
 
     expect world.at_sea.size == 25
+  }
+}
+
+// Between them, the three ships sail from every port. The model is again just the dates.
+test "every captain writes from each port that he sails from, and ships relay the latest" (
+  seed: u16,
+  first: atlas.Ship,
+) {
+  set_time_limit(120s)
+  var world = World(seed), known = Map<(Port, Day), Map<atlas.Ship, (Day, Port)>>()
+  for place in Port.all { known[(place, 0)] = Map() }
+  rounds = [
+    "sail bri; sail esk; sail gul; sail lan",
+    "sail cor; sail kes; sail hes",
+    "sail dun; sail jor; sail ilv; sail home; sail fen",
+  ]
+  for at, round in rounds {
+    ship = atlas.Ship.all[(Int(first) + at) % 3]
+    world.launch(Voyage(ship, orders.parse_all(round), 0, [0; 6]))
+  }
+
+  for day in 1..=50 {
+    landing = world.at_sea.filter(it => it.passage.due == day).map(it => it.passage)
+    _ = world.pass_day()
+    for place in Port.all {
+      var latest = copy known[(place, day - 1)]
+      for passage in landing.filter(it => it.to == place) {
+        for ship, written in known[(passage.from(), passage.sailed_on())] {
+          if written.0 > (latest.get(ship)?.0 else 0) { latest[ship] = written }
+        }
+      }
+
+      for vessel in world.at_sea {
+        :ours(voyage) = vessel.business else continue
+        if vessel.passage.from() == place and vessel.passage.sailed_on() == day {
+          latest[voyage.account.ship] = (day, place)
+        }
+      }
+
+      letters = world.harbors[place].news.letters
+      expect Map.of(letters.keys(), ship => (ship, (letters[ship].day, letters[ship].place)))
+        == latest
+      known[(place, day)] = latest
+    }
   }
 }
 
