@@ -142,44 +142,101 @@ pub fn planned_days(instructions: [Instruction]) -> Size {
 // The longest that the ship could be at sea, whichever ports and fallbacks its captain takes, and
 // whatever the weather. There can be far too many routes to try, so this works back from the end.
 pub fn longest_days(instructions: [Instruction]) -> Size {
-  var to_go = Port.all.map(from => longest_crossing(from, home))
-  for instruction in reverse instructions {
-    to_go = match instruction {
-      :trade(trade) => with_fallbacks(trade.fallbacks, to_go)
-      :sail(to) => by_way_of([to], to_go)
-      :choose(choice) => by_way_of(choice.ports, to_go)
+  claim result == days_to_go(instructions, 0, 0, home)
+
+  var to_go = by_way_of(home, [0; 12])
+  for line, instruction in reverse instructions {
+    invariant are_days_to_go(to_go, instructions, line, 0)
+
+    after = to_go
+    match instruction {
+      :sail(to) => to_go = by_way_of(to, after)
+      :choose(choice) => {
+        to_go = [0; 12]
+        for passed, to in reverse choice.ports {
+          invariant are_days_to_go(to_go, instructions, line, passed)
+
+          to_go = longer_of(to_go, by_way_of(to, after))
+        }
+      }
+      :trade(trade) => {
+        for passed, fallback in reverse trade.fallbacks {
+          invariant are_days_to_go(to_go, instructions, line, passed)
+
+          to_go = longer_of(after, by_way_of(fallback.to, to_go))
+        }
+      }
     }
   }
 
   to_go[Int(home)]
 }
 
-// For each Port, the most days that the rest of a voyage could take from there.
-type DaysToGo = List<Size>
+type DaysToGo = [Size; 12]  // From each Port, the most that the rest of a voyage could take.
 
-// The days to go, if the ship first sails for any one of `ports`.
-fn by_way_of(ports: [Port], after: DaysToGo) -> DaysToGo {
-  Port.all.map(from => {
-    var most: Size = 0
-    for to in ports {
-      most = max(most, longest_crossing(from, to) + after[Int(to)])
+// The days to go, if the ship first sails for `to`.
+fn by_way_of(to: Port, after: DaysToGo) -> DaysToGo {
+  claim every from: Port {
+    result[Int(from)] == foul_crossing(from, to) + after[Int(to)]
+  }
+
+  var to_go = [after[Int(to)]; 12]
+  for from in Port.all {
+    if from != to {
+      to_go[Int(from)] += sailing_days(from, to) + atlas.longest_delay
     }
-
-    most
-  })
-}
-
-// The days to go, if the ship first takes any number of the fallbacks, in their order.
-fn with_fallbacks(fallbacks: [Fallback], after: DaysToGo) -> DaysToGo {
-  var to_go = copy after
-  for fallback in reverse fallbacks {
-    falling_back = by_way_of([fallback.to], to_go)
-    to_go = Port.all.map(from => max(after[Int(from)], falling_back[Int(from)]))
   }
 
   to_go
 }
 
-fn longest_crossing(from: Port, to: Port) -> Size {
-  if from == to { 0 } else { sailing_days(from, to) + atlas.longest_delay }
+fn longer_of(first: DaysToGo, second: DaysToGo) -> DaysToGo {
+  var longer = first
+  for at, days in second { longer[at] = max(longer[at], days) }
+  longer
+}
+
+// The most days that a ship in `from` could take to get home, found by trying every route. Its
+// captain has come to that line of the instructions, and `passed` counts the line's fallbacks that
+// he has taken, or the ports of its choice that he has ruled out.
+pub spec fn days_to_go(instructions: [Instruction], line: Int, passed: Int, from: Port) -> Int {
+  decreases (max(instructions.size - line, 0), max(ports_named(instructions, line) - passed, 0))
+
+  instruction = instructions.get(line) else return foul_crossing(from, home)
+  match instruction {
+    :sail(to) => foul_crossing(from, to) + days_to_go(instructions, line + 1, 0, to)
+    :choose(choice) => {
+      to = choice.ports.get(passed) else return 0
+      choosing = foul_crossing(from, to) + days_to_go(instructions, line + 1, 0, to)
+      max(choosing, days_to_go(instructions, line, passed + 1, from))
+    }
+    :trade(trade) => {
+      going_on = days_to_go(instructions, line + 1, 0, from)
+      to = trade.fallbacks.get(passed)?.to else return going_on
+      max(going_on, foul_crossing(from, to) + days_to_go(instructions, line, passed + 1, to))
+    }
+  }
+}
+
+spec fn ports_named(instructions: [Instruction], line: Int) -> Int {
+  match instructions.get(line) {
+    some(:choose(choice)) => choice.ports.size
+    some(:trade(trade)) => trade.fallbacks.size
+    else => 0
+  }
+}
+
+pub spec fn foul_crossing(from: Port, to: Port) -> Int {
+  if from == to { 0 } else { sailing_days(from, to) + 3 }
+}
+
+spec fn are_days_to_go(
+  to_go: DaysToGo,
+  instructions: [Instruction],
+  line: Int,
+  passed: Int,
+) -> Bool {
+  every from: Port {
+    to_go[Int(from)] == days_to_go(instructions, line, passed, from)
+  }
 }
