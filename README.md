@@ -36,6 +36,8 @@ The Wren comes home with this, having stumbled on a famine at her fallback port:
 
 A captain can also be left to choose, by whatever news has reached him: `sail corvessa or dunmarrow to sell grain; sell grain`. The choice only picks the port, and the next instruction makes the sale. Type `help` for every command.
 
+If a choice, a fallback or the weather could keep him out past 31 October, you're told his worst day as you write his instructions, and again when you send him.
+
 ## What's proved
 The proofs are about the game's figures. They stop short of the words that you type and the words that are printed, and they don't rule out a crash.
 
@@ -51,6 +53,7 @@ The proofs are about the game's figures. They stop short of the words that you t
 - A line trades the lots that it names, counting its fallback ports, or all that he can if it names none. If it trades fewer, he had no more to sell, or the reason in the account is true.
 - A choice of ports weighs the latest price that's known where he is from each of them, and no other. He goes to the best, and a tie goes to the one named first.
 - Each entry has the day and the port in which it was made. Its lots, crowns and prices are just what happened to that port's market.
+- The days that are counted for a captain's worst day are exactly those of the longest route that his instructions allow, with three days' weather on every crossing. The crossings in his account never come to more, even with that weather.
 
 **Money and cargo**
 - An account's cash and cargo equal what the ship sailed with, plus what it got, less what it gave. A captain never overspends or overloads.
@@ -76,6 +79,7 @@ The proofs are about the game's figures. They stop short of the words that you t
 - That every ship's mail is landed and passed on. Each port's reports and letters are compared with a plain model.
 - That every price on the screen has its place and date, and the right ones. Each is read back and compared with a record of what really happened, and the closing auction with sums of its own.
 - That the closing figures list every lot that was aboard, sold or not.
+- That the warning is given just when his worst day is after 31 October, with that date, and that a ship that's sent with no warning is home in time.
 - That typed instructions are read as meant, and are the ones that the captain is given.
 - That a voyage's purse is carried unchanged from port to port, and its account is settled once, on the day that it comes home.
 - That a letter from a call at home is shown on that day, and in `fleet`.

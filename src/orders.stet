@@ -200,6 +200,7 @@ fn longer_of(first: DaysToGo, second: DaysToGo) -> DaysToGo {
 // captain has come to that line of the instructions, and `passed` counts the line's fallbacks that
 // he has taken, or the ports of its choice that he has ruled out.
 pub spec fn days_to_go(instructions: [Instruction], line: Int, passed: Int, from: Port) -> Int {
+  claim result >= 0
   decreases (max(instructions.size - line, 0), max(ports_named(instructions, line) - passed, 0))
 
   instruction = instructions.get(line) else return foul_crossing(from, home)
@@ -215,6 +216,26 @@ pub spec fn days_to_go(instructions: [Instruction], line: Int, passed: Int, from
       to = trade.fallbacks.get(passed)?.to else return going_on
       max(going_on, foul_crossing(from, to) + days_to_go(instructions, line, passed + 1, to))
     }
+  }
+}
+
+pub proof fn no_choice_is_longer(
+  instructions: [Instruction],
+  line: Int,
+  passed: Size,
+  from: Port,
+  to: Port,
+) {
+  require instructions.get(line) is some(:choose(choice))
+    and passed <= choice.ports.size
+    and choice.ports[passed..].has(to)
+  decreases ports_named(instructions, line) - passed
+
+  claim foul_crossing(from, to) + days_to_go(instructions, line + 1, 0, to)
+    <= days_to_go(instructions, line, passed, from)
+
+  if instructions[line] is :choose(named) and named.ports[passed] != to {
+    no_choice_is_longer(instructions, line, passed + 1, from, to)
   }
 }
 
