@@ -45,6 +45,7 @@ The proofs are about the game's figures. They stop short of the words that you t
 - No market report or captain's letter is anywhere sooner than a ship could have brought it. A ship that lands adds only the news that it sailed with.
 - A captain who sails from a port leaves a letter there, whichever ship he has. It has every entry of that call, and at home, every entry since he last sailed from there. Landing a ship's mail loses no letter, except to one from the same captain that's at least as late.
 - What happens in a port on any day follows from that port and the ships that land there, and from nothing else. Ships that are still at sea are left untouched. The arrivals and accounts that reach you come from the home port's day alone.
+- Each time that the house's tally of cargoes is brought up to date, it keeps what it had and gains what's on the lists that have come, less just those that could have landed by the latest word from the port that they sailed for.
 - Each day's report has the prices at which that market closed.
 - As many ships sail from a port each day, or end their voyage at home, as landed there. Weather adds three days to a crossing at most.
 
@@ -77,6 +78,7 @@ The proofs are about the game's figures. They stop short of the words that you t
 ## What's only tested
 - That the screen gives nothing away. Two games that differ in one port are played side by side, with your ships at sea, and all that you're shown has to match until a ship brings word.
 - That every ship's mail is landed and passed on. Each port's reports and letters are compared with a plain model.
+- That "Known to have sailed for it" counts each cargo on any list that you could have read since 1 March, unless it could have landed, and never falls until there's later word from that port.
 - That every price on the screen has its place and date, and the right ones. Each is read back and compared with a record of what really happened, and the closing auction with sums of its own.
 - That the closing figures list every lot that was aboard, sold or not.
 - That the warning is given just when his worst day is after 31 October, with that date, and that a ship that's sent with no warning is home in time.
