@@ -5,17 +5,19 @@ None.
 
 ## Rules that must always hold
 1. Nobody, whether a rival, a captain or I, learns anything from another port before a ship has carried it here.
-2. Every price that I'm shown says where and when it was seen.
+2. Every price that I'm shown says where and when it was seen. A usual price comes with its port and the reports that it's drawn from. One that the clerk expects is never passed off as seen, and comes with the place and date of the report that he went by.
 3. My captains follow my instructions in order, skip none, and never break a price limit.
 4. At the end of a voyage, cash and cargo reconcile exactly: what went out, plus what came in, less what was paid or sold, is what comes home.
 5. Every sale pushes the local price down, whoever makes it.
 6. I retire solvent only if I can pay all that I owe.
 7. A ship that's sent with no warning is home by 31 October.
 8. The count of cargoes that have sailed for a shortage never falls until there's later word from that port.
+9. The clerk knows only what ships have brought to the house, and asking him changes nothing.
+10. An estimate follows my instructions, keeps my limits and reconciles, as an account does.
 
 ## Other rules
 - Each lot changes hands at the price that it moves the market to, so the first lot bought costs a little more than the price shown. Selling a lot straight back returns the price to just where it was. A price never falls below 1 crown.
-- Prices drift back toward their usual level. A shortage lasts 30 to 50 days, or until cargoes bring the price to within a quarter of usual. A glut is two thirds of usual or less.
+- Prices drift back toward their usual level. A shortage lasts 30 to 50 days, or until cargoes bring the price to within a quarter of usual. A glut is two thirds of usual or less. That level is the market's own, and not the price book's usual price.
 - A rumor is a true report that has grown old, and rival merchants take it at face value.
 - Weather can add up to three days to a crossing, and never shortens one. No ship is ever lost.
 - A ship that's sent begins the next morning. Every ship trades and sails on the day that it lands. Ships that land together trade in the order that they sailed.
@@ -31,7 +33,17 @@ None.
 - Wages run from the day that a ship is sent, and can overdraw the strongbox. A purse can't.
 - `wait` stops when a ship comes home from her voyage or the note falls due. With no number, it also stops at word of a new shortage.
 - A captain's worst day is the latest that he could be home if sent today: by any port of each choice, any number of each line's fallbacks in their order, and three days' weather on every crossing. Staying in a port is no crossing. Prices, limits, purse and cargo play no part.
-- If his worst day is after 31 October, `send` ends with a warning that gives it, and he still goes. So do `order`, `strike` and `again`, when they list instructions for a ship that's at the quay before 31 October.
+- If his worst day is after 31 October, `send` ends with a warning that gives it, and he still goes. So does `estimate`, and so do `order`, `strike` and `again`, when they list instructions for a ship that's at the quay before 31 October.
+- The price book keeps, once each, every report that has been the house's latest from its port at the end of any day since New Year, whether I looked or not. A good's usual price in a port is the middle one of all those reports, or the lower of the middle two.
+- `prices PORT` shows the book's last ten reports from there, newest first and marked as in `prices`, and then its usual prices.
+- On a given day the clerk expects the usual price, plus (latest − usual) × (30 − age) / 30, rounded toward usual. Age runs from the latest report's date to that day, and from age 30 he expects the usual price. He ignores other ships.
+- `estimate SHIP CROWNS` works through her instructions as if she were sent today with that purse and the cargo aboard, in fair winds, at the prices that he expects on each day. Limits, fallbacks, purse and hold work as for a captain, and each lot moves the price. It's refused whenever `send` would be, in the same words.
+- A price that an estimate has moved is the latest for the rest of that estimate, dated that day, and fades toward the same usual price. That holds even if a later trade moves it back. A trade of no lots moves nothing.
+- In an estimate, a choice goes by what he expects in those ports on the day of choosing, with ties as for a captain. It prints no prices, and staying in port prints nothing.
+- An estimate is laid out like an account, with the port's latest real report before each trade. It ends with the gain or loss after wages, where zero is a gain, and with that by the day, less its fraction. It counts no late fees.
+- `ventures SHIP [PORT]` lists the five best cargoes to load at that port, or else at home, if she were sent there today, empty and with money enough, and carried one good straight to one other port in fair winds. She takes lots while the next would fetch more than it costs, up to her hold. Each shows the latest real reports from both ports.
+- A venture's gain is after wages for that one crossing, and must be above zero. They rank by gain per day of that crossing, less its fraction. A tie goes to the port that's first in the alphabet, and then to the good that's first in `prices`.
+- `ventures` answers even while she's away, or once the note is due and no ship may leave.
 - No ship may be sent on or after 31 October. The books close by themselves once that day has come and every ship is home.
 - Retiring early takes every ship at home, and the whole note in the strongbox.
 - Solvent means that the strongbox, with what the unsold cargo fetches, covers the note and any late fees.
