@@ -6,6 +6,7 @@ import ./words { Mistake, read_number, read_port, read_ship }
 
 pub type Command =
   | prices
+  | price_history(Port)
   | news
   | shipping(Port)
   | chart(from: Port)
@@ -21,7 +22,7 @@ pub type Command =
   | quit
 
 table Verb | usage: Str           | purpose: Str {
-  prices   | "prices"             | "the latest prices that have reached you from each port"
+  prices   | "prices [PORT]"      | "the latest prices from each port, or one port's past ones"
   news     | "news [PORT]"        | "shortages and gluts, or the cargoes that have left a port"
   chart    | "chart [PORT]"       | "the ports, their trades, and the days' sail to each"
   order    | "order SHIP [TEXT]"  | "add to a captain's instructions, or read them over"
@@ -48,6 +49,7 @@ pub fn parse(line: Str) -> Command {
 
   match (verb, typed[1..]) {
     (:prices, []) => :prices
+    (:prices, [place]) => :price_history(read_port(place))
     (:news, []) => :news
     (:news, [place]) => :shipping(read_port(place))
     (:chart, []) => :chart(atlas.home)

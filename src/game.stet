@@ -13,19 +13,29 @@ import ./letters
 import ./logbook
 import ./market
 import ./orders
+import ./price_book { PriceBook }
 import ./tally { Tally }
 import ./words { Mistake }
 import ./world { Arrival, World }
 
-pub type Game { world: World, house: House, tally: Tally, pub readonly is_over: Bool = false }
+pub type Game {
+  world: World,
+  house: House,
+  tally: Tally,
+  price_book: PriceBook,
+  pub readonly is_over: Bool = false,
+}
 
 pub fn Game.new(seed: Int) -> Game {
-  var world = World(seed)
-  while world.today < calendar.opening_day { _ = world.pass_day() }
+  var world = World(seed), price_book = PriceBook()
+  while world.today < calendar.opening_day {
+    _ = world.pass_day()
+    price_book.update(world.home_news())
+  }
 
   var tally = Tally()
   tally.update(world.home_news())
-  Game { world, house: House(), tally }
+  Game { world, house: House(), tally, price_book }
 }
 
 pub fn Game.prompt(self) -> Text {
@@ -44,6 +54,7 @@ fn Game.obey(edit self, command: Command) -> Text {
 
   match command {
     :prices => letters.price_table(@world.home_news())
+    :price_history(place) => letters.price_history(@price_book, place)
     :news => letters.rumors(@world.home_news(), @tally)
     :shipping(place) => letters.shipping_list(@world.home_news(), place)
     :order(ship, instructions) => {
@@ -198,6 +209,7 @@ fn Game.pass_day(edit self, edit lines: List<Text>) -> Events {
   yesterday = copy @world.home_news()
   seen = @world.pass_day()
   @tally.update(@world.home_news())
+  @price_book.update(@world.home_news())
   headlines = letters.headlines(yesterday, @world.home_news(), @tally)
 
   var told = copy headlines.lines

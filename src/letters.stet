@@ -3,7 +3,10 @@ import unicode
 import ./atlas { Good, Port, sailing_days }
 import ./calendar { date }
 import ./news { News, Quote, Report }
+import ./price_book { PriceBook }
 import ./tally { Tally }
+
+const reports_shown = 10
 
 pub fn price_table(news: News) -> Text {
   var heading: List<Text> = ["Port", "Sail", "Dated", "Age"]
@@ -14,7 +17,7 @@ pub fn price_table(news: News) -> Text {
     var row: List<Text> = [place.title, "{sailing_days(news.place, place)}"]
     if news.reports.get(place) is some(report) {
       row.extend([date(report.day), "{news.day - report.day}"])
-      row.extend(Good.all.map(good => "{report.price(good)}{mark(report, good)}"))
+      row.extend(marked_prices(report))
     } else {
       row.push("no word")
     }
@@ -26,6 +29,24 @@ pub fn price_table(news: News) -> Text {
   alignments[0] = :left
   key = "Crowns a lot. Sail and age are in days. ! is a shortage, and ~ a glut."
   unicode.format_table(rows, alignments) + key
+}
+
+pub fn price_history(book: PriceBook, place: Port) -> Text {
+  page = book.page(place)
+  var rows: List<List<Text>> = [["Dated"] + Good.all.map(good => "{good} ")]
+  for report in reverse page.last_items(reports_shown) {
+    rows.push([date(report.day)] + marked_prices(report))
+  }
+
+  rows.push(["Usual"] + Good.all.map(good => "{book.usual(place, good)} "))
+
+  alignments = List.filled(rows[0].size, unicode.Align.right)
+  "Prices at {place.title}, from {page.size.with_noun("report")} since {date(page[0].day)}:\n"
+    + unicode.format_table(rows, alignments).trim_suffix("\n")
+}
+
+fn marked_prices(report: Report) -> List<Text> {
+  Good.all.map(good => "{report.price(good)}{mark(report, good)}")
 }
 
 fn mark(report: Report, good: Good) -> Text {

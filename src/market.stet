@@ -36,6 +36,8 @@ pub fn Market.new(place: Port) -> Market {
   Market { place, prices }
 }
 
+pub fn Market.with_prices(place: Port, prices: Prices) -> Market { Market { place, prices } }
+
 pub fn Market.price(self, good: Good) -> Price { @prices[Int(good)] }
 
 // Each lot moves the price by about one part in a hundred, and changes hands at the new price.

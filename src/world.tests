@@ -15,6 +15,26 @@ test "the packets bring word of every port within two months, and keep it coming
   }
 }
 
+// The price book counts on this.
+test "even in the worst weather, the packets bring word of every port before the game opens" {
+  var heard = Set<Port>()
+  for vessel in World(1).at_sea {
+    :packet(round) = vessel.business else continue
+    var here = vessel.passage.to, day = vessel.passage.due, mail = List<Port>()
+    while day <= calendar.opening_day {
+      mail.push(here)
+      if here == home { heard.extend(mail) }
+
+      at = round.find(here) else panic("a packet keeps to its round")
+      next = round[(at + 1) % round.size]
+      day += atlas.sailing_days(here, next) + atlas.longest_delay
+      here = next
+    }
+  }
+
+  expect heard == Set.of(Port.all)
+}
+
 // The model is just the date of each port's latest word from each other.
 test "a port knows the latest true report that ships could have relayed, and no other" (seed: u16) {
   var world = World(seed), truth = Map<(Port, Day), news.Report>()
