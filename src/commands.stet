@@ -10,6 +10,7 @@ pub type Command =
   | news
   | shipping(Port)
   | chart(from: Port)
+  | ventures(Ship, from: Port)
   | order(Ship, List<Instruction>)
   | strike(Ship, line: Int?)
   | again(Ship)
@@ -21,20 +22,21 @@ pub type Command =
   | help
   | quit
 
-table Verb | usage: Str           | purpose: Str {
-  prices   | "prices [PORT]"      | "the latest prices from each port, or one port's past ones"
-  news     | "news [PORT]"        | "shortages and gluts, or the cargoes that have left a port"
-  chart    | "chart [PORT]"       | "the ports, their trades, and the days' sail to each"
-  order    | "order SHIP [TEXT]"  | "add to a captain's instructions, or read them over"
-  strike   | "strike SHIP [LINE]" | "strike out one line of them, or all"
-  again    | "again SHIP"         | "replace them with the last ones that she sailed with"
-  send     | "send SHIP CROWNS"   | "send a ship off, with a purse to buy cargo from"
-  fleet    | "fleet"              | "your ships, as you last heard of them"
-  account  | "account SHIP"       | "the account of a ship's last voyage"
-  wait     | "wait [DAYS]"        | "let the days go by, until something happens"
-  retire   | "retire"             | "pay the bank early, and end the game"
-  help     | "help"               | "how to play"
-  quit     | "quit"               | "give up"
+table Verb | usage: Str             | purpose: Str {
+  prices   | "prices [PORT]"        | "the latest prices from each port, or one port's past ones"
+  news     | "news [PORT]"          | "shortages and gluts, or the cargoes that have left a port"
+  chart    | "chart [PORT]"         | "the ports, their trades, and the days' sail to each"
+  ventures | "ventures SHIP [PORT]" | "the clerk's five best cargoes to load there, or at home"
+  order    | "order SHIP [TEXT]"    | "add to a captain's instructions, or read them over"
+  strike   | "strike SHIP [LINE]"   | "strike out one line of them, or all"
+  again    | "again SHIP"           | "replace them with the last ones that she sailed with"
+  send     | "send SHIP CROWNS"     | "send a ship off, with a purse to buy cargo from"
+  fleet    | "fleet"                | "your ships, as you last heard of them"
+  account  | "account SHIP"         | "the account of a ship's last voyage"
+  wait     | "wait [DAYS]"          | "let the days go by, until something happens"
+  retire   | "retire"               | "pay the bank early, and end the game"
+  help     | "help"                 | "how to play"
+  quit     | "quit"                 | "give up"
 }
 
 pub fn parse(line: Str) -> Command {
@@ -54,6 +56,8 @@ pub fn parse(line: Str) -> Command {
     (:news, [place]) => :shipping(read_port(place))
     (:chart, []) => :chart(atlas.home)
     (:chart, [place]) => :chart(read_port(place))
+    (:ventures, [ship]) => :ventures(read_ship(ship), atlas.home)
+    (:ventures, [ship, place]) => :ventures(read_ship(ship), read_port(place))
     (:order, [ship, ..]) => :order(read_ship(ship), orders.parse_all(typed[2..].join(" ")))
     (:strike, [ship]) => :strike(read_ship(ship), none)
     (:strike, [ship, number]) => :strike(read_ship(ship), read_number(number, 1))

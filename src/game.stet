@@ -1,6 +1,7 @@
 // Answers the player's lines. It uses no input or output of its own.
 import unicode/wrapping
 import ./account { Cargo }
+import ./advice
 import ./atlas { Good, Ship }
 import ./bank { Reckoning }
 import ./books
@@ -57,6 +58,7 @@ fn Game.obey(edit self, command: Command) -> Text {
     :price_history(place) => letters.price_history(@price_book, place)
     :news => letters.rumors(@world.home_news(), @tally)
     :shipping(place) => letters.shipping_list(@world.home_news(), place)
+    :ventures(ship, from) => advice.best_cargoes(@price_book, ship, from)
     :order(ship, instructions) => {
       @house.write(ship, instructions)
       @read_over(ship)

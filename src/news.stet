@@ -23,7 +23,8 @@ pub fn Report.quote(self, good: Good) -> Quote {
   Quote { good, price: @price(good), place: @place, day: @day }
 }
 
-pub fn Quote.text(self) -> Text { "{@good} {@price} at {@place.title} on {date(@day)}" }
+pub fn Quote.text(self) -> Text { "{@good} {@sighting()}" }
+pub fn Quote.sighting(self) -> Text { "{@price} at {@place.title} on {date(@day)}" }
 
 // A captain's word of what he did in one port. One from home also tells all since he last left it.
 pub data Letter { place: Port, day: Day, entries: List<Entry> }

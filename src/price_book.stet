@@ -33,6 +33,11 @@ pub fn PriceBook.page(self, place: Port) -> [Report] {
   page
 }
 
+pub fn PriceBook.latest(self, place: Port) -> read Report {
+  page = @page(place)
+  page[page.size - 1]
+}
+
 // The middle one of all the port's reports, or the lower of the middle two.
 pub fn PriceBook.usual(self, place: Port, good: Good) -> Price {
   prices = @page(place).map(report => report.price(good)).sorted()

@@ -15,6 +15,13 @@ fn word_from(place: Port, day: Day, price: Price) -> News {
   news
 }
 
+// A book with one report from each of those ports.
+pub fn book_of(prices: [(Port, Price)]) -> PriceBook {
+  var book = PriceBook()
+  for (place, price) in prices { book.update(word_from(place, book.today, price)) }
+  book
+}
+
 fn usual_of(prices: [Price]) -> Price {
   var book = PriceBook()
   for day, price in prices { book.update(word_from(:fennick, day, price)) }
