@@ -97,10 +97,14 @@ fn Game.late_warning(self, ship: Ship) -> Text {
   "\nAt worst he could be home as late as {date(worst)}, after the note falls due."
 }
 
-fn Game.send(edit self, ship: Ship, purse: Int) -> Text {
+fn Game.check_ships_may_leave(self) {
   if @world.today >= bank.due_day {
     fail Mistake { message: "The note is due, and the bank will let no ship leave." }
   }
+}
+
+fn Game.send(edit self, ship: Ship, purse: Int) -> Text {
+  @check_ships_may_leave()
 
   expected = @world.today + 1 + orders.planned_days(@house.berth(ship).draft)
   warning = @late_warning(ship)

@@ -114,7 +114,18 @@ pub fn House.send(edit self, ship: Ship, purse: Int, today: Day) -> Voyage {
       and result.orders == (old @berths)[ship].draft + [:sail(atlas.home)]
   }
 
+  voyage = @plan_voyage(ship, purse)
   edit berth = @berths[ship]
+  berth.away = Departure { day: today, instructions: replace(edit berth.draft, []), purse }
+  @cash -= purse
+  voyage
+}
+
+// The voyage that she'd set out on, if she were sent with that purse.
+pub fn House.plan_voyage(self, ship: Ship, purse: Int) -> Voyage {
+  require purse >= 0
+
+  berth = @berths[ship]
   if berth.away is not none {
     fail Mistake { message: "The {ship.title} is already away." }
   }
@@ -127,10 +138,7 @@ pub fn House.send(edit self, ship: Ship, purse: Int, today: Day) -> Voyage {
     fail Mistake { message: "The strongbox stands at only {@cash.with_commas()} crowns." }
   }
 
-  voyage = Voyage(ship, berth.draft, purse, berth.cargo)
-  berth.away = Departure { day: today, instructions: replace(edit berth.draft, []), purse }
-  @cash -= purse
-  voyage
+  Voyage(ship, berth.draft, purse, berth.cargo)
 }
 
 // Takes in the captain's purse and pays off the crew. Unsold cargo stays aboard.

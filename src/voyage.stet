@@ -71,7 +71,7 @@ pub fn Voyage.call_at(edit self, edit market: Market, news: News) -> Port? {
   // A voyage only ends at home, once every line has been carried out.
   claim if result is none { @step.line == @orders.size and market.place == home }
 
-  while @step.line < @orders.size {
+  while not @is_over() {
     invariant @records_call(old self, old market.prices, market.prices, news)
 
     @follow_line(edit market, news)
@@ -100,14 +100,33 @@ fn Voyage.follow_line(edit self, edit market: Market, news: News) {
     )
   }
 
+  weighed = if @next_choice() is some(choice) { known_prices(choice, market, news) } else { [] }
+  @take_step(edit market, news.day, weighed)
+}
+
+pub fn Voyage.is_over(self) -> Bool { @step.line == @orders.size }
+
+// The choice of ports that the next step has to make, if it's that kind of step.
+pub fn Voyage.next_choice(self) -> read Choice? {
+  if @orders.get(@step.line) is some(:choose(choice)) { choice } else { none }
+}
+
+// Makes one entry in the account. If it's a choice, it goes by the prices in `weighed`.
+pub fn Voyage.take_step(edit self, edit market: Market, day: Day, weighed: [Quote]) {
+  proved require not @is_over() and market.place == @bound_for
+  proved require if @next_choice() is some(choice) {
+    every quote in weighed {
+      choice.ports.has(quote.place) and has_arrived(quote, @bound_for, day)
+    }
+  }
+
   here = market.place
   var deed = Deed.sailed, next = here, next_step = Step { line: @step.line + 1, fallback: 0 }
   var lots_traded: Size = 0
   match @orders[@step.line] {
     :sail(to) => next = to
     :choose(choice) => {
-      weighed = known_prices(choice, market, news)
-      deed = :chose(weighed)
+      deed = :chose(copy weighed)
       next = best_port(choice, weighed)
     }
     :trade(trade) => {
@@ -132,7 +151,7 @@ fn Voyage.follow_line(edit self, edit market: Market, news: News) {
     }
   }
 
-  @account.enter(Entry { step: @step, day: news.day, place: here, deed, next })
+  @account.enter(Entry { step: @step, day, place: here, deed, next })
   (@step, @bound_for, @lots_traded) = (next_step, next, lots_traded)
 }
 
