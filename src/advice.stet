@@ -1,8 +1,36 @@
 // Shows what the clerk has worked out. Each figure comes with the real reports that he went by.
 import ./atlas { Good, Port, Ship }
 import ./calendar { date }
+import ./estimates { Estimate }
+import ./logbook
 import ./price_book { PriceBook }
 import ./ventures
+
+pub fn estimate(book: PriceBook, reckoned: Estimate) -> Text {
+  account = reckoned.voyage.account
+  var lines: List<Text> = [
+    "The clerk's estimate of the {account.ship.title}'s voyage, in fair winds:",
+  ]
+  for entry in account.entries {
+    heading = logbook.dateline(entry)
+    if entry.deed is :traded(side, deal, stop) {
+      lines.push("{heading}Going by {book.latest(entry.place).quote(deal.good).text()}.")
+      lines.push("{heading}Would {side} {logbook.terms(side, deal, stop)}")
+    }
+
+    if entry.next != entry.place { lines.push("{heading}Would sail for {entry.next.title}.") }
+  }
+
+  lines.extend(logbook.ending(account, summary(reckoned)))
+  lines.join("\n")
+}
+
+fn summary(reckoned: Estimate) -> Text {
+  outcome = if reckoned.profit() >= 0 { "gain" } else { "lose" }
+  crowns = reckoned.profit().abs()
+  "After {reckoned.wages().with_commas()} in wages for {reckoned.days.with_noun("day")}, "
+    + "it would {outcome} {crowns.with_commas()} ({(crowns / reckoned.days).with_commas()} a day)"
+}
 
 pub fn best_cargoes(book: PriceBook, ship: Ship, from: Port) -> Text {
   loading = date(ventures.loading_day(book, from))

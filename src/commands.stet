@@ -14,6 +14,7 @@ pub type Command =
   | order(Ship, List<Instruction>)
   | strike(Ship, line: Int?)
   | again(Ship)
+  | estimate(Ship, purse: Int)
   | send(Ship, purse: Int)
   | fleet
   | account(Ship)
@@ -30,6 +31,7 @@ table Verb | usage: Str             | purpose: Str {
   order    | "order SHIP [TEXT]"    | "add to a captain's instructions, or read them over"
   strike   | "strike SHIP [LINE]"   | "strike out one line of them, or all"
   again    | "again SHIP"           | "replace them with the last ones that she sailed with"
+  estimate | "estimate SHIP CROWNS" | "the clerk's reckoning of her voyage, if she's sent today"
   send     | "send SHIP CROWNS"     | "send a ship off, with a purse to buy cargo from"
   fleet    | "fleet"                | "your ships, as you last heard of them"
   account  | "account SHIP"         | "the account of a ship's last voyage"
@@ -63,6 +65,7 @@ pub fn parse(line: Str) -> Command {
     (:strike, [ship, number]) => :strike(read_ship(ship), read_number(number, 1))
     (:again, [ship]) => :again(read_ship(ship))
     (:fleet, []) => :fleet
+    (:estimate, [ship, purse]) => :estimate(read_ship(ship), read_number(purse, 0))
     (:send, [ship, purse]) => :send(read_ship(ship), read_number(purse, 0))
     (:account, [ship]) => :account(read_ship(ship))
     (:wait, []) => :wait(none)

@@ -8,6 +8,7 @@ import ./books
 import ./calendar { Day, date }
 import ./chart
 import ./commands { Command }
+import ./estimates
 import ./guide
 import ./house { House }
 import ./letters
@@ -72,6 +73,7 @@ fn Game.obey(edit self, command: Command) -> Text {
       @read_over(ship)
     }
     :fleet => books.fleet(@house, @world.home_news())
+    :estimate(ship, purse) => @estimate(ship, purse)
     :send(ship, purse) => @send(ship, purse)
     :account(ship) => logbook.settlement(@house.last_voyage(ship))
     :wait(days) => @wait(days)
@@ -101,6 +103,13 @@ fn Game.check_ships_may_leave(self) {
   if @world.today >= bank.due_day {
     fail Mistake { message: "The note is due, and the bank will let no ship leave." }
   }
+}
+
+fn Game.estimate(self, ship: Ship, purse: Int) -> Text {
+  @check_ships_may_leave()
+
+  reckoned = estimates.work_through(@price_book, @house.plan_voyage(ship, purse))
+  advice.estimate(@price_book, reckoned) + @late_warning(ship)
 }
 
 fn Game.send(edit self, ship: Ship, purse: Int) -> Text {

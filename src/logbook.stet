@@ -14,15 +14,18 @@ pub fn settlement(voyage: Settlement) -> Text {
   wages = voyage.wages().with_commas()
   outcome = if voyage.profit() >= 0 { "gained" } else { "lost" }
   crowns = voyage.profit().abs().with_noun("crown")
-  aside = if account.cargo == account.cargo_out { "" } else { ", cargo aside" }
 
   var lines: List<Text> = ["{account.ship.captain}'s account of the {account.ship.title}'s voyage:"]
   lines.extend(entries(account.entries))
-  lines.push("")
-  lines.extend(reconciliation(account).lines().map(line => "  {line}"))
-  lines.push("")
-  lines.push("  After {wages} in wages for {days}, the voyage {outcome} {crowns}{aside}.")
+  lines.extend(ending(account, "After {wages} in wages for {days}, the voyage {outcome} {crowns}"))
   lines.join("\n")
+}
+
+// The totals of an account, and then the sentence that sums it up.
+pub fn ending(account: Account, summary: Str) -> List<Text> {
+  aside = if account.cargo == account.cargo_out { "" } else { ", cargo aside" }
+  totals = reconciliation(account).lines().map(line => "  {line}")
+  [""] + totals + ["", "  {summary}{aside}."]
 }
 
 pub fn letter(ship: Ship, letter: Letter) -> Text {
@@ -32,11 +35,15 @@ pub fn letter(ship: Ship, letter: Letter) -> Text {
 fn entries(log: [Entry]) -> List<Text> {
   var lines = List<Text>()
   for entry in log {
-    heading = "  {date(entry.day).pad_start(6)}  {entry.place.title.pad_end(10)}  "
+    heading = dateline(entry)
     for sentence in sentences(entry) { lines.push(heading + sentence) }
   }
 
   lines
+}
+
+pub fn dateline(entry: Entry) -> Text {
+  "  {date(entry.day).pad_start(6)}  {entry.place.title.pad_end(10)}  "
 }
 
 fn sentences(entry: Entry) -> List<Text> {
@@ -58,11 +65,15 @@ fn sentences(entry: Entry) -> List<Text> {
 }
 
 fn trade(side: Side, deal: Deal, stop: Stop) -> Text {
-  verb = if side == :buy { "Bought" } else { "Sold" }
+  "{if side == :buy { "Bought" } else { "Sold" }} {terms(side, deal, stop)}"
+}
+
+// What's said of a trade, after its verb.
+pub fn terms(side: Side, deal: Deal, stop: Stop) -> Text {
   what = if deal.lots == 0 {
-    "{verb} no {deal.good} (price {deal.price_before})."
+    "no {deal.good} (price {deal.price_before})."
   } else {
-    "{verb} {deal.lots} {deal.good} for {deal.crowns.with_commas()} "
+    "{deal.lots} {deal.good} for {deal.crowns.with_commas()} "
       + "(price {deal.price_before} to {deal.price_after})."
   }
 
