@@ -1,4 +1,6 @@
+import ./advice
 import ./game { Game }
+import ./orders
 
 // The game with that seed, once those lines have been typed.
 fn game_after(seed: Int, lines: [Str]) -> Game {
@@ -173,4 +175,25 @@ test "an estimate counts no late fees, ends with the warning, and is refused onc
 
   expect played.respond("estimate petrel 0")
     == "The note is due, and the bank will let no ship leave."
+}
+
+// Every good costs the same in every port.
+fn in_a_flat_world(instructions: Str, salt: Size = 0, price: market.Price = 50) -> Text {
+  book = price_book.book_of(Port.all.map(place => (place, price)))
+  voyage = Voyage(:wren, orders.parse_all(instructions), 0, [0, salt, 0, 0, 0, 0])
+  advice.estimate(book, work_through(book, voyage))
+}
+
+test "a choice between equal prices goes to the port that's named first" {
+  side = each("buy", "sell")
+  expect in_a_flat_world("sail kes or cor or home to {side} salt")
+    .lines()[1]
+    .ends_with("Would sail for Kestrand.")
+}
+
+test "breaking even is a gain" {
+  expect in_a_flat_world("sell salt", salt: 1, price: 19)
+    .ends_with("After 18 in wages for 1 day, it would gain 0 (0 a day), cargo aside.")
+  expect in_a_flat_world("sell salt", salt: 1, price: 18)
+    .ends_with("After 18 in wages for 1 day, it would lose 1 (1 a day), cargo aside.")
 }

@@ -82,7 +82,8 @@ test "a report is kept though nobody looked" {
   ]
 }
 
-// A slow model of the book: each report that was the house's latest on any day, oldest first.
+// A slow model of the book, in a game where no ship has been sent: each report that was the house's
+// latest on any day, oldest first.
 pub fn reports_heard(seed: Int, today: Day) -> List<Report> {
   var sea = World(seed), heard = Set<Report>()
   while sea.today < today {
