@@ -528,6 +528,36 @@ test "looking at things, or a mistake, changes nothing" {
   expect game.play(["wait 30", "prices"]) == untouched.play(["wait 30", "prices"])
 }
 
+test "asking the clerk changes nothing" {
+  var game = Game(15)
+  _ = game.respond("order wren buy wool; sail ilv or bri to sell wool; sell wool")
+  var untouched = copy game
+  for line in ["prices ilvane", "ventures wren", "ventures petrel jor", "estimate wren 9000"] {
+    expect game.respond(line).lines().size > 2
+  }
+
+  for line in ["estimate wren 9000", "send wren 9000", "wait 30", "prices", "ventures wren ilv"] {
+    expect game.respond(line) == untouched.respond(line) and game.prompt() == untouched.prompt()
+  }
+}
+
+test "an estimate is refused just when a sailing would be, and in the same words" {
+  var game = Game(1)
+  _ = game.respond(each("wait 1", "wait 243"))
+  _ = game.play(["order petrel sail jor", "send petrel {each(0, 9000)}", "wait 1"])
+  ship = each("wren", "petrel")
+  _ = game.respond("order {ship} {each("", "sail fen")}")
+
+  purse = each("0", "9000", "9001", "-1")
+  estimated = game.respond("estimate {ship} {purse}")
+  sent = game.respond("send {ship} {purse}")
+  if sent.contains("takes your instructions") {
+    expect estimated.starts_with("The clerk's estimate")
+  } else {
+    expect estimated == sent
+  }
+}
+
 const looks = [
   "prices", "news", "fleet", "account marigold", "account petrel", "account wren", "retire",
   "chart",
@@ -538,6 +568,21 @@ fn Game.look_around(edit self, place: atlas.Port) -> List<Text> {
   var shown: List<Text> = [@prompt(), @respond("news {place}")]
   for line in looks { shown.push(@respond(line)) }
   shown
+}
+
+// What the price book and the clerk have to say of a port. He only estimates for a ship that's at
+// the quay, so he's given a new house.
+fn Game.ask_clerk(self, place: atlas.Port) -> List<Text> {
+  var game = Game { ..self, house: House() }
+  questions: List<Text> = [
+    "prices {place}",
+    "ventures wren",
+    "ventures wren {place}",
+    "order wren buy 9 wool; sail {place} or fen to sell wool; sell wool; sail {place}; buy salt",
+    "estimate wren 3000",
+  ]
+
+  questions.map(line => game.respond(line))
 }
 
 type Abroad = atlas.Port where it != atlas.home
@@ -571,6 +616,7 @@ test "the player is shown nothing of what happens in a port until a ship brings 
   var word = world.Word(source, first.world.today)
   loop {
     expect first.look_around(source) == second.look_around(source)
+    expect first.ask_clerk(source) == second.ask_clerk(source)
     resend = ["again marigold", "send marigold 900"]
     expect first.play(resend[..]) == second.play(resend[..])
 
@@ -585,6 +631,7 @@ test "the player is shown nothing of what happens in a port until a ship brings 
   while first.house.berth(:wren).away is not none { _ = first.respond("wait") }
   while second.house.berth(:wren).away is not none { _ = second.respond("wait") }
   expect first.look_around(source) != second.look_around(source)
+  expect first.ask_clerk(source) != second.ask_clerk(source)
 }
 
 // The day on which word reaches home, if no more ships are sent.

@@ -48,3 +48,16 @@ test "$(grep -c 'Corvessa    Sold' letter)" -eq 5000
   printf '\nsend wren 0\n'
 } | "$PROGRAM" --seed 1 > out
 test "$(grep -c '^At worst he could be home as late as 27 Dec 3638,' out)" -eq 2
+
+# The clerk works through long instructions too, and a line with 50,000 fallbacks. In fair winds the
+# first crossing takes 3 days, and so does the last, and the 149,999 between them take 4 each.
+{
+  printf 'order wren '
+  yes 'sail fen or fen to buy grain; buy 1 grain; sail cor; sell 1 grain;' | head -n 50000 | tr -d '\n'
+  printf 'buy salt max 1'
+  yes ' else fen else cor' | head -n 25000 | tr -d '\n'
+  printf '\nestimate wren 9000\n'
+} | "$PROGRAM" --seed 1 > out
+test "$(grep -c 'Corvessa    Would sell' out)" -eq 50000
+test "$(grep -c 'Would buy no salt' out)" -eq 50001
+grep -q '^  After 10,800,054 in wages for 600,003 days, it would lose' out
