@@ -38,6 +38,26 @@ A captain can also be left to choose, by whatever news has reached him: `sail co
 
 If a choice, a fallback or the weather could keep him out past 31 October, you're told his worst day as you write his instructions, and again when you send him.
 
+## The price book and the clerk
+`prices fennick` shows that port's last ten reports, and its usual prices, which are the middle ones of every report since New Year. Your clerk expects the latest price to fade to the usual one as its report ages to 30 days. He knows nothing of other ships or the weather.
+
+`ventures wren` lists his five best cargoes to load at home, and `ventures wren fennick` those to load there. `estimate marigold 9000` works through her instructions before you send her:
+
+    The clerk's estimate of the Marigold's voyage, in fair winds:
+       2 Mar  Aldermouth  Would sail for Fennick.
+       5 Mar  Fennick     Going by grain 94 at Fennick on 10 Feb.
+       5 Mar  Fennick     Would buy 50 grain for 7,505 (price 109 to 198).
+       5 Mar  Fennick     Would sail for Corvessa.
+       9 Mar  Corvessa    Going by grain 146 at Corvessa on 25 Feb.
+       9 Mar  Corvessa    Would sell 50 grain for 5,280 (price 141 to 80).
+       9 Mar  Corvessa    Would sail for Aldermouth.
+
+              Sailed with     Got    Gave  Came home with
+      crowns        9,000  +5,280  -7,505           6,775
+      grain             0     +50     -50               0
+
+      After 396 in wages for 11 days, it would lose 2,621 (238 a day).
+
 ## What's proved
 The proofs are about the game's figures. They stop short of the words that you type and the words that are printed, and they don't rule out a crash.
 

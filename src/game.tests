@@ -528,6 +528,14 @@ test "looking at things, or a mistake, changes nothing" {
   expect game.play(["wait 30", "prices"]) == untouched.play(["wait 30", "prices"])
 }
 
+test "the help tells of the price book and the clerk, and how he guesses" {
+  var game = Game(1)
+  help = game.respond("help")
+  for phrase in ["prices [PORT]", "estimate SHIP CROWNS", "ventures SHIP [PORT]", "30 days old"] {
+    expect help.contains(phrase)
+  }
+}
+
 test "asking the clerk changes nothing" {
   var game = Game(15)
   _ = game.respond("order wren buy wool; sail ilv or bri to sell wool; sell wool")

@@ -2,6 +2,7 @@
 import ./atlas
 import ./bank
 import ./calendar { date }
+import ./clerk
 import ./commands
 import ./orders
 
@@ -45,6 +46,14 @@ pub fn help() -> Text {
     That only picks the port, so write the buy or the sell as the next instruction.
     When you're told what day to expect him, that counts on the first port of each
     choice, and on no fallback.
+
+    Your clerk keeps a book of the prices that have reached you. A good's usual
+    price in a port is the middle one of all its reports there. He guesses that the
+    latest price will fade evenly to the usual one, by the time that its report is
+    {clerk.days_to_fade} days old. He allows for your own lots moving the price, but he ignores other
+    ships and counts on fair winds. His figures are only guesses, so he tells you
+    which report he's going by. A venture's gain is after wages for that one
+    crossing, and leaves out getting there and coming home.
 
     Crews are paid when they get home. Have every ship back by {date(bank.due_day)}, or the bank
     will charge {bank.daily_late_fee} crowns for each day that it's kept waiting.
