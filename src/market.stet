@@ -175,25 +175,25 @@ spec fn step_up(price: Int) -> Int { 1 + price / 120 }
 spec fn step_down(price: Int) -> Int { 1 + price / 121 }
 
 // The price once that many lots have been sold.
-spec fn fallen(price: Int, lots: Int) -> Int {
+pub spec fn fallen(price: Int, lots: Int) -> Int {
   if lots <= 0 { return price }
   last = fallen(price, lots - 1)
   last - step_down(last)
 }
 
 // The price once that many lots have been bought.
-spec fn risen(price: Int, lots: Int) -> Int {
+pub spec fn risen(price: Int, lots: Int) -> Int {
   if lots <= 0 { return price }
   last = risen(price, lots - 1)
   last + step_up(last)
 }
 
 // Each lot changes hands at the price that it moves the market to.
-spec fn proceeds(price: Int, lots: Int) -> Int {
+pub spec fn proceeds(price: Int, lots: Int) -> Int {
   if lots <= 0 { 0 } else { proceeds(price, lots - 1) + fallen(price, lots) }
 }
 
-spec fn cost(price: Int, lots: Int) -> Int {
+pub spec fn cost(price: Int, lots: Int) -> Int {
   if lots <= 0 { 0 } else { cost(price, lots - 1) + risen(price, lots) }
 }
 
