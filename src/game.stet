@@ -27,10 +27,13 @@ pub type Game {
   price_book: PriceBook,
   pub readonly is_over: Bool = false,
 }
+  claim @price_book.today == @world.today
 
 pub fn Game.new(seed: Int) -> Game {
   var world = World(seed), price_book = PriceBook()
   while world.today < calendar.opening_day {
+    invariant price_book.today == world.today
+
     _ = world.pass_day()
     price_book.update(world.home_news())
   }
@@ -50,6 +53,11 @@ pub fn Game.respond(edit self, line: Str) -> Text {
 
 fn Game.obey(edit self, command: Command) -> Text {
   claim if fails { identical(self, old self) }
+
+  // Asking the clerk changes nothing.
+  claim if command is :price_history(_) | :estimate(_, _) | :ventures(_, _) {
+    identical(self, old self)
+  }
 
   // There's no verdict but the one on the true closing figures.
   claim never uses Reckoning.text except [Game.close_books]
@@ -105,7 +113,17 @@ fn Game.check_ships_may_leave(self) {
   }
 }
 
+spec fn Game.would_refuse(self, ship: Ship, purse: Int) -> Bool {
+  berth = @house.berth(ship)
+  @world.today >= 303
+    or berth.away is not none
+    or berth.draft.is_empty()
+    or purse > max(@house.cash, 0)
+}
+
 fn Game.estimate(self, ship: Ship, purse: Int) -> Text {
+  claim fails == @would_refuse(ship, purse)
+
   @check_ships_may_leave()
 
   reckoned = estimates.work_through(@price_book, @house.plan_voyage(ship, purse))
@@ -113,6 +131,8 @@ fn Game.estimate(self, ship: Ship, purse: Int) -> Text {
 }
 
 fn Game.send(edit self, ship: Ship, purse: Int) -> Text {
+  claim fails == (old self).would_refuse(ship, purse)
+
   @check_ships_may_leave()
 
   expected = @world.today + 1 + orders.planned_days(@house.berth(ship).draft)

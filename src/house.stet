@@ -125,6 +125,16 @@ pub fn House.send(edit self, ship: Ship, purse: Int, today: Day) -> Voyage {
 pub fn House.plan_voyage(self, ship: Ship, purse: Int) -> Voyage {
   require purse >= 0
 
+  spec waiting = @berths[ship]
+  claim fails == (waiting.away is not none or waiting.draft.is_empty() or purse > max(@cash, 0))
+  claim if succeeds {
+    result.account.ship == ship
+      and result.account.cash_out == purse
+      and result.account.cargo_out == waiting.cargo
+      and result.account.entries.is_empty()
+      and result.orders == waiting.draft + [:sail(atlas.home)]
+  }
+
   berth = @berths[ship]
   if berth.away is not none {
     fail Mistake { message: "The {ship.title} is already away." }

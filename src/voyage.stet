@@ -104,7 +104,11 @@ fn Voyage.follow_line(edit self, edit market: Market, news: News) {
   @take_step(edit market, news.day, weighed)
 }
 
-pub fn Voyage.is_over(self) -> Bool { @step.line == @orders.size }
+pub fn Voyage.is_over(self) -> Bool {
+  claim if result { @bound_for == home }
+
+  @step.line == @orders.size
+}
 
 // The choice of ports that the next step has to make, if it's that kind of step.
 pub fn Voyage.next_choice(self) -> read Choice? {
@@ -119,6 +123,22 @@ pub fn Voyage.take_step(edit self, edit market: Market, day: Day, weighed: [Quot
       choice.ports.has(quote.place) and has_arrived(quote, @bound_for, day)
     }
   }
+
+  claim market.place == old market.place and @orders == old @orders
+  claim @account.is_sequel_to(old @account)
+  claim @account.entries.size == (old @account).entries.size + 1
+  claim @account.entries.last() is some(entry)
+    and entry.step == old @step
+    and entry.day == day
+    and entry.place == market.place
+    and entry.next == @bound_for
+    and is_true_deal(entry, old market.prices)
+    and market.prices == prices_left_by(entry, old market.prices)
+    and if entry.deed is :chose(quotes) {
+      quotes == weighed
+        and @orders[entry.step.line] is :choose(choice)
+        and (old self).next_choice() == choice
+    }
 
   here = market.place
   var deed = Deed.sailed, next = here, next_step = Step { line: @step.line + 1, fallback: 0 }
@@ -396,7 +416,7 @@ spec fn keeps_limit(side: Side, deal: Deal, stop: Stop, limit: Price?) -> Bool {
   }
 }
 
-spec fn has_arrived(quote: Quote, place: Port, day: Day) -> Bool {
+pub spec fn has_arrived(quote: Quote, place: Port, day: Day) -> Bool {
   quote.day + sailing_days(quote.place, place) <= day
 }
 
@@ -425,6 +445,15 @@ spec fn tells_of(
 ) -> Bool {
   after == prices_after(entries, before) and every at, entry in entries {
     is_true_entry(orders, entry, prices_after(entries[..at], before), news)
+  }
+}
+
+// If the entry has a deal, it's just what would happen in a market with those prices.
+pub spec fn is_true_deal(entry: Entry, prices: Prices) -> Bool {
+  match entry.deed {
+    :traded(:buy, deal, _) => is_purchase(deal, prices, prices_left_by(entry, prices))
+    :traded(:sell, deal, _) => is_sale(deal, prices, prices_left_by(entry, prices))
+    :sailed | :chose(_) => true
   }
 }
 

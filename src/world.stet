@@ -35,6 +35,8 @@ pub data Arrival { name: Text, from: Port }
 pub data DayAtHome { arrivals: List<Arrival> = [], accounts: List<Account> = [] }
 
 pub fn World.new(seed: Int) -> World {
+  claim result.today == 0
+
   var harbors = Map<Port, Harbor>()
   for place in Port.all { harbors[place] = Harbor(place, seed) }
 
