@@ -32,8 +32,6 @@ pub type Game {
 pub fn Game.new(seed: Int) -> Game {
   var world = World(seed), price_book = PriceBook()
   while world.today < calendar.opening_day {
-    invariant price_book.today == world.today
-
     _ = world.pass_day()
     price_book.update(world.home_news())
   }

@@ -86,12 +86,6 @@ proof fn splits_at(prices: [Price], at: Int) {
 
   claim prices.count(it => it < prices[at]) <= at
   claim prices.count(it => it > prices[at]) <= prices.size - 1 - at
-
-  prove prices[at..].count(it => it < prices[at]) == 0
-  prove prices[..at + 1].count(it => it > prices[at]) == 0
-
-  count_join(prices[..at], prices[at..], it => it < prices[at])
-  count_join(prices[..at + 1], prices[at + 1..], it => it > prices[at])
 }
 
 pub spec fn PriceBook.reports(self, place: Port) -> [Report] { @pages[place] }

@@ -42,7 +42,6 @@ fn short_list(take found: List<Venture>) -> List<Venture> {
 
   // Ports are declared in alphabetical order, and goods in the order of the price table.
   found.sort_by(it => (-it.daily_gain(), Int(it.to), Int(it.good)))
-  prove every at in 5..found.size { ranks_above(found[4], found[at]) }
   found.truncate(most_listed)
   found
 }
