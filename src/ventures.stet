@@ -36,6 +36,8 @@ pub fn best(book: PriceBook, ship: Ship, from: Port) -> List<Venture> {
 }
 
 fn short_list(take found: List<Venture>) -> List<Venture> {
+  proved require has_no_repeats(found)
+
   claim result.size <= 5 and every it in result { (old found).has(it) }
   claim every at in 1..result.size { ranks_above(result[at - 1], result[at]) }
   claim every it in old found { result.has(it) or is_outdone(it, result) }
@@ -51,12 +53,14 @@ fn paying_ventures(book: PriceBook, ship: Ship, from: Port) -> List<Venture> {
     it.to != from and it.gain > 0 and is_reckoned(it, book, ship, from)
   }
 
+  claim has_no_repeats(result)
   claim every to: Port, good: Good {
     to == from or is_kept(reckon(book, ship, from, to, good), result)
   }
 
   var found = List<Venture>()
   for done, to in Port.all {
+    invariant has_no_repeats(found) and every it in found { Int(it.to) < done }
     invariant every place: Port, good: Good {
       place == from or Int(place) >= done or is_kept(reckon(book, ship, from, place, good), found)
     }
@@ -65,7 +69,8 @@ fn paying_ventures(book: PriceBook, ship: Ship, from: Port) -> List<Venture> {
 
     spec earlier = found
     for at, good in Good.all {
-      invariant earlier.is_prefix_of(found)
+      invariant earlier.is_prefix_of(found) and has_no_repeats(found)
+      invariant every it in found { Int(it.to) < done or (it.to == to and Int(it.good) < at) }
       invariant every it: Good {
         Int(it) >= at or is_kept(reckon(book, ship, from, to, it), found)
       }
@@ -135,6 +140,14 @@ spec fn is_paying_load(lots: Int, here: Int, there: Int, hold: Int) -> Bool {
     and (lots == hold or market.fallen(there, lots + 1) <= market.risen(here, lots + 1))
 }
 
+spec fn has_no_repeats(found: [Venture]) -> Bool {
+  every at, one in found {
+    every other_at, other in found {
+      at == other_at or one.to != other.to or one.good != other.good
+    }
+  }
+}
+
 spec fn is_kept(venture: Venture, found: [Venture]) -> Bool {
   venture.gain <= 0 or found.has(venture)
 }
@@ -149,6 +162,6 @@ spec fn ranks_above(first: Venture, second: Venture) -> Bool {
   if first.to != second.to {
     Int(first.to) < Int(second.to)
   } else {
-    Int(first.good) <= Int(second.good)
+    Int(first.good) < Int(second.good)
   }
 }
