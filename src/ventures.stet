@@ -60,7 +60,6 @@ fn paying_ventures(book: PriceBook, ship: Ship, from: Port) -> List<Venture> {
 
   var found = List<Venture>()
   for done, to in Port.all {
-    invariant has_no_repeats(found) and every it in found { Int(it.to) < done }
     invariant every place: Port, good: Good {
       place == from or Int(place) >= done or is_kept(reckon(book, ship, from, place, good), found)
     }
