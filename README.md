@@ -84,6 +84,16 @@ The proofs are about the game's figures. They stop short of the words that you t
 - Every lot that's sold lowers the price, and every lot that's bought raises it. Each changes hands at the price that it moves the market to, and no other good's price moves.
 - Nobody gets round that. If a day's ships, yours or your rivals', leave more of a good in a port than they take away, it closes below that morning's price by at least a crown a lot. The closing auction lowers it too. If the ships take away more than they leave, in whatever order they trade, it closes above the morning's price.
 
+**The price book and the clerk**
+- No report is in the book sooner than a ship could have brought it, or more than once. Each time that the book is brought up to date, it keeps what it had and gains just the house's later reports.
+- A usual price is the middle one of all the book's reports from that port, or the lower of the middle two.
+- The price that the clerk expects fades from the latest to the usual in 30 days, rounded toward usual, and is never outside those two. His estimates and ventures go by no prices but the book's, and those that the voyage itself has moved.
+- An estimate takes the same steps as a captain, to the end of the instructions. So it too skips no line, keeps every limit, trades the lots that are named, never overspends or overloads, and reconciles.
+- Each step of an estimate has the day that fair winds would bring. A trade begins at the price that he expects that day, and each lot moves it. A choice goes to the best of the prices that he expects that day, and a tie to the port named first.
+- An estimate is refused exactly when `send` would be.
+- A venture has just the lots that each fetch more than they cost, up to the hold, and its cost and gain are exact. At most five are listed, in rank and none twice, and each pays. One that pays is only left out for five that rank above it.
+- `prices PORT`, `estimate` and `ventures` change nothing.
+
 **The ending**
 - You may retire exactly when every ship is home and the strongbox holds the note. A wait ends the game exactly when it finishes with the note due and every ship home.
 - The closing figures have that day's date, the whole strongbox, and all of every ship's unsold cargo, sold at home until it's gone or the price is down to 1 crown.
@@ -100,6 +110,9 @@ The proofs are about the game's figures. They stop short of the words that you t
 - That every ship's mail is landed and passed on. Each port's reports and letters are compared with a plain model.
 - That "Known to have sailed for it" counts each cargo on any list that you could have read since 1 March, unless it could have landed, and never falls until there's later word from that port.
 - That every price on the screen has its place and date, and the right ones. Each is read back and compared with a record of what really happened, and the closing auction with sums of its own.
+- That the book is brought up to date on every day since New Year, and has word of every port by 1 March.
+- That the book's pages, estimates and ventures are printed with the right figures, and with the real reports that the clerk went by. Each is compared with one that's worked out by hand, and so are an estimate's wages, gain and daily figure.
+- That an estimate is refused in the same words as `send`, and ends with any warning.
 - That the closing figures list every lot that was aboard, sold or not.
 - That the warning is given just when his worst day is after 31 October, with that date, and that a ship that's sent with no warning is home in time.
 - That typed instructions are read as meant, and are the ones that the captain is given.
