@@ -1,7 +1,7 @@
 # Notes
 
 ## Open questions
-None.
+- Is it enough that `due` goes by the captain's latest letter? Its ticket counts from the last port that she sailed from, and moves the date "as soon as she has sailed on". That would tell me of a fallback, a choice or the weather in a far port before any ship had brought word, which breaks rule 1 and SPEC.md. So the date moves on the day that word of her sailing reaches the house, which for a sailing from home is the same day. All of the ticket's cases come out as written. To have it sooner, rule 1 would need an exception.
 
 ## Rules that must always hold
 1. Nobody, whether a rival, a captain or I, learns anything from another port before a ship has carried it here.
@@ -14,6 +14,7 @@ None.
 8. The count of cargoes that have sailed for a shortage never falls until there's later word from that port.
 9. The clerk knows only what ships have brought to the house, and asking him changes nothing.
 10. An estimate follows my instructions, keeps my limits and reconciles, as an account does.
+11. On the day that a ship is sent, `due` gives the date that `send` gave. Asking it changes nothing.
 
 ## Other rules
 - Each lot changes hands at the price that it moves the market to, so the first lot bought costs a little more than the price shown. Selling a lot straight back returns the price to just where it was. A price never falls below 1 crown.
@@ -34,6 +35,8 @@ None.
 - `wait` stops when a ship comes home from her voyage or the note falls due. With no number, it also stops at word of a new shortage.
 - A captain's worst day is the latest that he could be home if sent today: by any port of each choice, any number of each line's fallbacks in their order, and three days' weather on every crossing. Staying in a port is no crossing. Prices, limits, purse and cargo play no part.
 - If his worst day is after 31 October, `send` ends with a warning that gives it, and he still goes. So does `estimate`, and so do `order`, `strike` and `again`, when they list instructions for a ship that's at the quay before 31 October.
+- `due` has a line for each ship, in the order of `fleet`. For one that's away, it counts from the sailing in her captain's latest letter of this voyage, on the day that she left. It allows fair winds to the port that she sailed for, then through the rest of the instructions that she was sent with, and home, by the first port of each choice and no further fallback. Until she first sails, it's the date that `send` gave. A call at home is a port like any other.
+- She "should be home" on a date after today, and "should have been" on today's or an earlier one, which stands until there's later word. After 31 October, either line adds that it's after the note falls due.
 - The price book keeps, once each, every report that has been the house's latest from its port at the end of any day since New Year, whether I looked or not. A good's usual price in a port is the middle one of all those reports, or the lower of the middle two.
 - `prices PORT` shows the book's last ten reports from there, newest first and marked as in `prices`, and then its usual prices.
 - On a given day the clerk expects the usual price, plus (latest − usual) × (30 − age) / 30, rounded toward usual. Age runs from the latest report's date to that day, and from age 30 he expects the usual price. He ignores other ships.
