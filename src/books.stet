@@ -1,9 +1,10 @@
 // Shows the counting house's books.
-import ./atlas { Good, Ship }
-import ./calendar { date }
+import ./atlas { Good, Ship, sailing_days }
+import ./bank
+import ./calendar { Day, date }
 import ./house { Berth, Departure, House }
 import ./logbook
-import ./news { News }
+import ./news { Letter, News }
 import ./orders
 
 pub fn draft(house: House, ship: Ship) -> Text {
@@ -33,7 +34,7 @@ pub fn fleet(house: House, news: News) -> Text {
 
 fn whereabouts(ship: Ship, departure: Departure, news: News) -> Text {
   sent = "was sent on {date(departure.day)} with {departure.purse.with_noun("crown")}, to:"
-  word = if news.letters.get(ship) is some(letter) and letter.day > departure.day {
+  word = if latest_letter(ship, departure, news) is some(letter) {
     logbook.letter(ship, letter)
   } else {
     "{ship.captain} begins in the morning."
@@ -42,8 +43,53 @@ fn whereabouts(ship: Ship, departure: Departure, news: News) -> Text {
   "{sent}\n{orders.listing(departure.instructions)}\n{word}"
 }
 
+// The house may still hold a letter from an earlier voyage, which says nothing of this one.
+fn latest_letter(ship: Ship, departure: Departure, news: News) -> read Letter? {
+  letter = try news.letters.get(ship)
+  if letter.day > departure.day { letter } else { none }
+}
+
 fn lading(berth: Berth) -> Text {
   aboard = Good.all.filter(good => berth.cargo[Int(good)] > 0)
   if aboard.is_empty() { return "empty" }
   "with {aboard.map(good => "{berth.cargo[Int(good)]} {good}").join(", ")}"
+}
+
+pub fn due(house: House, news: News) -> Text {
+  Ship.all
+    .map(ship => {
+      if house.berth(ship).away is some(departure) {
+        "The {ship.title} {homecoming(day_due(ship, departure, news), news.day)}"
+      } else {
+        "The {ship.title} is at the quay."
+      }
+    })
+    .join("\n")
+}
+
+// This counts from the last sailing that the house has had word of. She may have sailed on since,
+// but to count from there would tell of another port before a ship had brought the news.
+fn day_due(ship: Ship, departure: Departure, news: News) -> Day {
+  written = departure.instructions
+  letter = latest_letter(ship, departure, news)
+    else return departure.day + 1 + orders.planned_days(written)
+  sailing = letter.entries.last() else panic("a captain's letter ends with his sailing")
+
+  // The last crossing home comes after all the lines that were written.
+  rest = if sailing.step.line == written.size { [] } else { written[sailing.step.line + 1..] }
+  sailing.day + sailing_days(sailing.place, sailing.next) + orders.planned_days(rest, sailing.next)
+}
+
+fn homecoming(day: Day, today: Day) -> Text {
+  sentence = if day > today {
+    "should be home on {date(day)}, in {(day - today).with_noun("day")}."
+  } else {
+    "should have been home on {date(day)}."
+  }
+
+  sentence + remark_if_late(day)
+}
+
+pub fn remark_if_late(day: Day) -> Str {
+  if day > bank.due_day { " That's after the note falls due." } else { "" }
 }

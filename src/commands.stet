@@ -17,6 +17,7 @@ pub type Command =
   | estimate(Ship, purse: Int)
   | send(Ship, purse: Int)
   | fleet
+  | due
   | account(Ship)
   | wait(days: Int?)
   | retire
@@ -34,6 +35,7 @@ table Verb | usage: Str             | purpose: Str {
   estimate | "estimate SHIP CROWNS" | "the clerk's reckoning of her voyage, if she's sent today"
   send     | "send SHIP CROWNS"     | "send a ship off, with a purse to buy cargo from"
   fleet    | "fleet"                | "your ships, as you last heard of them"
+  due      | "due"                  | "when each ship should be home, by the last word of her"
   account  | "account SHIP"         | "the account of a ship's last voyage"
   wait     | "wait [DAYS]"          | "let the days go by, until something happens"
   retire   | "retire"               | "pay the bank early, and end the game"
@@ -65,6 +67,7 @@ pub fn parse(line: Str) -> Command {
     (:strike, [ship, number]) => :strike(read_ship(ship), read_number(number, 1))
     (:again, [ship]) => :again(read_ship(ship))
     (:fleet, []) => :fleet
+    (:due, []) => :due
     (:estimate, [ship, purse]) => :estimate(read_ship(ship), read_number(purse, 0))
     (:send, [ship, purse]) => :send(read_ship(ship), read_number(purse, 0))
     (:account, [ship]) => :account(read_ship(ship))

@@ -79,6 +79,7 @@ fn Game.obey(edit self, command: Command) -> Text {
       @read_over(ship)
     }
     :fleet => books.fleet(@house, @world.home_news())
+    :due => books.due(@house, @world.home_news())
     :estimate(ship, purse) => @estimate(ship, purse)
     :send(ship, purse) => @send(ship, purse)
     :account(ship) => logbook.settlement(@house.last_voyage(ship))
@@ -137,9 +138,10 @@ fn Game.send(edit self, ship: Ship, purse: Int) -> Text {
   warning = @late_warning(ship)
   @world.launch(@house.send(ship, purse, @world.today))
 
-  remark = if expected > bank.due_day { " That's after the note falls due." } else { "" }
   "{ship.captain} takes your instructions and {purse.with_noun("crown")}, and begins in the morning.\n"
-    + "With fair winds and no change of plan, expect him on {date(expected)}.{remark}{warning}"
+    + "With fair winds and no change of plan, expect him on {date(expected)}."
+    + books.remark_if_late(expected)
+    + warning
 }
 
 fn Game.retire(edit self) -> Text {

@@ -521,6 +521,7 @@ test "looking at things, or a mistake, changes nothing" {
   var game = Game(1), untouched = Game(1)
   for line in [
     "help", "prices", "news", "news jorrow", "chart jor", "fleet", "account wren", "", "send",
+    "due",
   ] {
     expect not game.respond(line).is_empty()
   }
@@ -568,7 +569,7 @@ test "an estimate is refused just when a sailing would be, and in the same words
 
 const looks = [
   "prices", "news", "fleet", "account marigold", "account petrel", "account wren", "retire",
-  "chart",
+  "chart", "due",
 ]
 
 // All that the player can see without letting a day go by.

@@ -121,10 +121,10 @@ pub fn listing(instructions: [Instruction]) -> Text {
   text + "  Then come home."
 }
 
-// How long the ship would be at sea in fair weather, with no fallback, and taking the first port of
-// each choice.
-pub fn planned_days(instructions: [Instruction]) -> Size {
-  var here = home, days = 0
+// How long a ship in `from` would take to get home in fair weather, with no fallback, and taking
+// the first port of each choice.
+pub fn planned_days(instructions: [Instruction], from: Port = home) -> Size {
+  var here = from, days = 0
   for instruction in instructions {
     next = match instruction {
       :trade(_) => here
