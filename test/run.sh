@@ -61,3 +61,14 @@ test "$(grep -c '^At worst he could be home as late as 27 Dec 3638,' out)" -eq 2
 test "$(grep -c 'Corvessa    Would sell' out)" -eq 50000
 test "$(grep -c 'Would buy no salt' out)" -eq 50001
 grep -q '^  After 10,800,054 in wages for 600,003 days, it would lose' out
+
+# A ship's date is found from long instructions, before she sails and from her first letter. Her
+# first crossing takes 3 days, and so does the last, and the 99,999 between them take 4 each.
+{
+  printf 'order wren '
+  yes 'sail fen or jor to buy grain; sail cor; sell grain else lan;' | head -n 50000 | tr -d '\n'
+  printf '\nsend wren 0\ndue\nwait 1\ndue\n'
+} | "$PROGRAM" --seed 1 > out
+grep -q 'expect him on 23 Jan 2817\.' out
+grep -q '^The Wren should be home on 23 Jan 2817, in 400,003 days\. That' out
+grep -q '^The Wren should be home on 23 Jan 2817, in 400,002 days\. That' out
