@@ -38,6 +38,15 @@ A captain can also be left to choose, by whatever news has reached him: `sail co
 
 If a choice, a fallback or the weather could keep him out past 31 October, you're told his worst day as you write his instructions, and again when you send him.
 
+## When a ship is due
+`due` tells when each ship should be home:
+
+    The Marigold is at the quay.
+    The Petrel should have been home on 8 Mar.
+    The Wren should be home on 12 Mar, in 3 days.
+
+It counts from the last sailing that you've had word of, in fair winds, through the rest of her instructions and home. Like `send`, it takes the first port of each choice that's still to come, and no further fallback. So a slow crossing, a fallback or a choice of another port moves the date on the day that her captain's letter reaches you, and not before.
+
 ## The price book and the clerk
 `prices fennick` shows that port's last ten reports, and its usual prices, which are the middle ones of every report since New Year. Your clerk expects the latest price to fade to the usual one as its report ages to 30 days. He knows nothing of other ships or the weather.
 

@@ -131,6 +131,13 @@ test "due takes nothing after it, and can be cut short" {
   expect played.respond(each("d", "du", "DUE")) == all_at_the_quay
 }
 
+test "the help tells of due, and what it goes by" {
+  var played = Game(15)
+  help = played.respond("help")
+  expect help.lines().any(line => line.starts_with("due "))
+  expect help.contains("sailing that you've had word of")
+}
+
 test "a ship that's overdue and late is remarked on too" {
   // She leaves Jorrow on 10 November, with crossings of 17 days and 8 to go.
   var played = after(1, ["wait 243", "order wren sail jorrow; sail lantry", "send wren 0"])

@@ -45,7 +45,8 @@ pub fn help() -> Text {
     Given a choice of ports, he goes by the latest prices that have reached him.
     That only picks the port, so write the buy or the sell as the next instruction.
     When you're told what day to expect him, that counts on the first port of each
-    choice, and on no fallback.
+    choice, and on no fallback. Type due to have it counted again, from the last
+    sailing that you've had word of.
 
     Your clerk keeps a book of the prices that have reached you. A good's usual
     price in a port is the middle one of all its reports there. He guesses that the
