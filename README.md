@@ -85,6 +85,11 @@ The proofs are about the game's figures. They stop short of the words that you t
 - Each entry has the day and the port in which it was made. Its lots, crowns and prices are just what happened to that port's market.
 - The days that are counted for a captain's worst day are exactly those of the longest route that his instructions allow, with three days' weather on every crossing. The crossings in his account never come to more, even with that weather.
 
+**When a ship is due**
+- Her date is the day of the last entry in the latest letter that the house has from this voyage, plus fair winds to the port that he sailed for, through the later lines that she was sent with, and home, by the first port of each choice and no further fallback. It's never sooner than she could sail straight home from where he wrote.
+- With no such letter, it counts all of her instructions in that way, from the morning after she was sent. When she has just been sent, that's the date that `send` works out.
+- `due` changes nothing.
+
 **Money and cargo**
 - An account's cash and cargo equal what the ship sailed with, plus what it got, less what it gave. A captain never overspends or overloads.
 - The strongbox holds your first 9,000 crowns, plus what each settled voyage gained after wages, less the purses that are at sea. A ship sets out with the cargo that her last account ended with.
@@ -124,6 +129,7 @@ The proofs are about the game's figures. They stop short of the words that you t
 - That an estimate is refused in the same words as `send`, and ends with any warning.
 - That the closing figures list every lot that was aboard, sold or not.
 - That the warning is given just when his worst day is after 31 October, with that date, and that a ship that's sent with no warning is home in time.
+- That `due` goes by the home port's letters alone, that each letter ends with a sailing, and that its lines are printed with the right words and dates, and on the day of sending with the date that `send` printed. They're compared each day with ones that are worked out by hand, and the two games that are played side by side ask for them too.
 - That typed instructions are read as meant, and are the ones that the captain is given.
 - That a voyage's purse is carried unchanged from port to port, and its account is settled once, on the day that it comes home.
 - That a letter from a call at home is shown on that day, and in `fleet`.

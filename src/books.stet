@@ -1,11 +1,11 @@
 // Shows the counting house's books.
-import ./atlas { Good, Ship, sailing_days }
+import ./atlas { Good, Ship, home, sailing_days }
 import ./bank
 import ./calendar { Day, date }
 import ./house { Berth, Departure, House }
 import ./logbook
 import ./news { Letter, News }
-import ./orders
+import ./orders { fair_days_to_go }
 
 pub fn draft(house: House, ship: Ship) -> Text {
   instructions = house.berth(ship).draft
@@ -69,7 +69,25 @@ pub fn due(house: House, news: News) -> Text {
 
 // This counts from the last sailing that the house has had word of. She may have sailed on since,
 // but to count from there would tell of another port before a ship had brought the news.
-fn day_due(ship: Ship, departure: Departure, news: News) -> Day {
+pub fn day_due(ship: Ship, departure: Departure, news: News) -> Day {
+  spec word = news.letters.get(ship)
+  claim if word is some(letter) and letter.day > departure.day {
+    letter.entries.last() is some(sailing)
+      and result
+        == sailing.day
+          + sailing_days(sailing.place, sailing.next)
+          + fair_days_to_go(departure.instructions, sailing.step.line + 1, sailing.next)
+  } else {
+    result == departure.day + 1 + fair_days_to_go(departure.instructions, 0, home)
+  }
+
+  // She's never expected sooner than she could come straight home from where she last wrote.
+  claim if word is some(letter)
+      and letter.day > departure.day
+      and letter.entries.last() is some(sailing) {
+    result >= sailing.day + sailing_days(sailing.place, home)
+  }
+
   written = departure.instructions
   letter = latest_letter(ship, departure, news)
     else return departure.day + 1 + orders.planned_days(written)
@@ -77,6 +95,13 @@ fn day_due(ship: Ship, departure: Departure, news: News) -> Day {
 
   // The last crossing home comes after all the lines that were written.
   rest = if sailing.step.line == written.size { [] } else { written[sailing.step.line + 1..] }
+  proof atlas.no_detour_is_shorter(sailing.place, sailing.next, home)
+  proof orders.lines_behind_her_do_not_count(
+    written,
+    min(sailing.step.line + 1, written.size),
+    0,
+    sailing.next,
+  )
   sailing.day + sailing_days(sailing.place, sailing.next) + orders.planned_days(rest, sailing.next)
 }
 

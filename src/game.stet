@@ -52,8 +52,8 @@ pub fn Game.respond(edit self, line: Str) -> Text {
 fn Game.obey(edit self, command: Command) -> Text {
   claim if fails { identical(self, old self) }
 
-  // Asking the clerk changes nothing.
-  claim if command is :price_history(_) | :estimate(_, _) | :ventures(_, _) {
+  // Asking the clerk, or when the ships are due, changes nothing.
+  claim if command is :price_history(_) | :estimate(_, _) | :ventures(_, _) | :due {
     identical(self, old self)
   }
 
@@ -131,6 +131,14 @@ fn Game.estimate(self, ship: Ship, purse: Int) -> Text {
 
 fn Game.send(edit self, ship: Ship, purse: Int) -> Text {
   claim fails == (old self).would_refuse(ship, purse)
+
+  // She's now due on the date that's given here, which counts from the next morning.
+  spec due = old @world.today + 1 + orders.planned_days((old @house).berth(ship).draft)
+  claim if succeeds {
+    @house.berth(ship).away is some(departure)
+      and books.day_due(ship, departure, @world.home_news()) == due
+      and date(due) called
+  }
 
   @check_ships_may_leave()
 

@@ -124,19 +124,65 @@ pub fn listing(instructions: [Instruction]) -> Text {
 // How long a ship in `from` would take to get home in fair weather, with no fallback, and taking
 // the first port of each choice.
 pub fn planned_days(instructions: [Instruction], from: Port = home) -> Size {
+  claim result == fair_days_to_go(instructions, 0, from)
+
+  // No plan brings her home sooner than sailing straight there.
+  claim result >= sailing_days(from, home)
+
   var here = from, days = 0
-  for instruction in instructions {
+  for line, instruction in instructions {
+    invariant days + fair_days_to_go(instructions, line, here)
+      == fair_days_to_go(instructions, 0, from)
+    invariant days + sailing_days(here, home) >= sailing_days(from, home)
+
     next = match instruction {
       :trade(_) => here
       :sail(to) => to
       :choose(choice) => choice.ports[0]
     }
 
+    proof atlas.no_detour_is_shorter(here, next, home)
     days += sailing_days(here, next)
     here = next
   }
 
   days + sailing_days(here, home)
+}
+
+// The days that a ship in `from` has to go, from that line on, if all goes as planned.
+pub spec fn fair_days_to_go(instructions: [Instruction], line: Int, from: Port) -> Int {
+  decreases max(instructions.size - line, 0)
+
+  match instructions.get(line) {
+    none => sailing_days(from, home)
+    some(:trade(_)) => fair_days_to_go(instructions, line + 1, from)
+    some(:sail(to)) => sailing_days(from, to) + fair_days_to_go(instructions, line + 1, to)
+    some(:choose(choice)) => {
+      first = choice.ports[0]
+      sailing_days(from, first) + fair_days_to_go(instructions, line + 1, first)
+    }
+  }
+}
+
+pub proof fn lines_behind_her_do_not_count(
+  instructions: [Instruction],
+  done: Size,
+  line: Size,
+  from: Port,
+) {
+  require done <= instructions.size
+  decreases max(instructions.size - line, 0)
+
+  claim fair_days_to_go(instructions[done..], line, from)
+    == fair_days_to_go(instructions, done + line, from)
+
+  match instructions.get(done + line) {
+    none => {}
+    some(:trade(_)) => lines_behind_her_do_not_count(instructions, done, line + 1, from)
+    some(:sail(to)) => lines_behind_her_do_not_count(instructions, done, line + 1, to)
+    some(:choose(choice)) =>
+      lines_behind_her_do_not_count(instructions, done, line + 1, choice.ports[0])
+  }
 }
 
 // The longest that the ship could be at sea, whichever ports and fallbacks its captain takes, and
