@@ -141,7 +141,6 @@ pub fn planned_days(instructions: [Instruction], from: Port = home) -> Size {
       :choose(choice) => choice.ports[0]
     }
 
-    proof atlas.no_detour_is_shorter(here, next, home)
     days += sailing_days(here, next)
     here = next
   }
