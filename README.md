@@ -74,20 +74,23 @@ The proofs are about the game's figures. They stop short of the words that you t
 - No market report or captain's letter is anywhere sooner than a ship could have brought it. A ship that lands adds only the news that it sailed with.
 - A captain who sails from a port leaves a letter there, whichever ship he has. It has every entry of that call, and at home, every entry since he last sailed from there. Landing a ship's mail loses no letter, except to one from the same captain that's at least as late.
 - What happens in a port on any day follows from that port and the ships that land there, and from nothing else. Ships that are still at sea are left untouched. The arrivals and accounts that reach you come from the home port's day alone.
-- Each time that the house's tally of cargoes is brought up to date, it keeps what it had and gains what's on the lists that have come, less just those that could have landed by the latest word from the port that they sailed for.
+- Each time that the house brings its count of cargoes up to date, it adds those on the shipping lists that have come. It only drops or leaves out a cargo that could have landed by the latest word from the port that it sailed for, and it keeps none of those.
 - Each day's report has the prices at which that market closed.
 - As many ships sail from a port each day, or end their voyage at home, as landed there. Weather adds three days to a crossing at most.
 
 **Captains**
-- A captain's account takes his instructions from first to last, skips none, and goes to a fallback port exactly when a price limit stopped him and there's one left to try. A price beyond the limit counts as that for any buyer who has lots still to buy, room for them and a crown left. A sale with no limit has one of 1 crown. No trade breaks its limit, and a voyage only ends at home.
+- A captain takes his instructions in order from the first, and skips none. A voyage only ends at home. That it doesn't end early, when he calls there in mid-voyage, is only tested.
+- No trade breaks its limit. A sale with no limit has one of 1 crown.
+- He goes to a fallback port exactly when a price limit stopped him and there's one left to try. A buyer is stopped by his limit if the next lot is beyond it while he still has lots to buy, room for them and a crown left.
 - A line trades the lots that it names, counting its fallback ports, or all that he can if it names none. If it trades fewer, he had no more to sell, or the reason in the account is true.
 - A choice of ports weighs the latest price that's known where he is from each of them, and no other. He goes to the best, and a tie goes to the one named first.
 - Each entry has the day and the port in which it was made. Its lots, crowns and prices are just what happened to that port's market.
 - The days that are counted for a captain's worst day are exactly those of the longest route that his instructions allow, with three days' weather on every crossing. The crossings in his account never come to more, even with that weather.
 
 **When a ship is due**
-- Her date is the day of the last entry in the latest letter that the house has from this voyage, plus fair winds to the port that he sailed for, through the later lines that she was sent with, and home, by the first port of each choice and no further fallback. It's never sooner than she could sail straight home from where he wrote.
-- With no such letter, it counts all of her instructions in that way, from the morning after she was sent. When she has just been sent, that's the date that `send` works out.
+- Her date counts from the end of her captain's latest letter of this voyage. It allows fair winds to the port that she sailed for, through the rest of her instructions, and home. It takes the first port of each choice, and no further fallback.
+- That date is never sooner than she could sail straight home from where he wrote.
+- Until there's a letter, it counts all of her instructions in that way, from the morning after she was sent. When she has just been sent, that's the date that `send` works out.
 - `due` changes nothing.
 
 **Money and cargo**
@@ -109,7 +112,8 @@ The proofs are about the game's figures. They stop short of the words that you t
 - `prices PORT`, `estimate` and `ventures` change nothing.
 
 **The ending**
-- You may retire exactly when every ship is home and the strongbox holds the note. A wait ends the game exactly when it finishes with the note due and every ship home.
+- You may retire exactly when every ship is home and the strongbox holds the note.
+- A wait ends the game exactly when it finishes with the note due and every ship home. That it finishes on the first such day, and runs up no more late fees, is only tested.
 - The closing figures have that day's date, the whole strongbox, and all of every ship's unsold cargo, sold at home until it's gone or the price is down to 1 crown.
 - Those figures count as solvent exactly when they cover the note and its late fees. Printing that verdict is only tested.
 - A command that's refused changes nothing.
@@ -129,11 +133,13 @@ The proofs are about the game's figures. They stop short of the words that you t
 - That an estimate is refused in the same words as `send`, and ends with any warning.
 - That the closing figures list every lot that was aboard, sold or not.
 - That the warning is given just when his worst day is after 31 October, with that date, and that a ship that's sent with no warning is home in time.
-- That `due` goes by the home port's letters alone, that each letter ends with a sailing, and that its lines are printed with the right words and dates, and on the day of sending with the date that `send` printed. They're compared each day with ones that are worked out by hand, and the two games that are played side by side ask for them too.
+- That `due` goes only by letters that have reached you, and that each letter ends with a sailing. The two games that are played side by side ask for it too.
+- That `due` isn't moved by what you write for her next voyage.
+- That `due` prints the right words and dates, and on the day of sending, the date that `send` printed. Its lines are compared each day with ones that are worked out by hand.
 - That typed instructions are read as meant, and are the ones that the captain is given.
 - That a voyage's purse is carried unchanged from port to port, and its account is settled once, on the day that it comes home.
 - That a letter from a call at home is shown on that day, and in `fleet`.
 - That letters and accounts are printed in full and in order, add up, and agree with the wages, the strongbox and the closing figures.
 - That no mix of buying and selling on one quay, on one day, makes money out of the same cargo.
-- How prices drift, how long shortages last, and when a wait stops for news or a homecoming.
+- How prices drift, how long shortages last, and when a wait stops for news, a homecoming or the note.
 - That rivals turn most shortages into gluts, and that a careful trader can retire solvent.
