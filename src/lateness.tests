@@ -8,6 +8,10 @@ fn warning(day: Str) -> Text {
   "At worst he could be home as late as {day}, after the note falls due."
 }
 
+fn reminder(ship: Str, day: Str) -> Text {
+  "If you send the {ship} now, she could be home as late as {day}, after the note falls due."
+}
+
 test "a fallback or a choice that could make a ship late is warned of, before she's sent" {
   var played = Game(15)
   _ = played.respond("wait 228")
@@ -40,7 +44,7 @@ test "a worst day of 31 October needs no warning, and staying in port is no cros
   expect played.respond("order wren {"sail jorrow; sail lantry; ".repeat(6)} sail lantry")
     .ends_with("Then come home.")
 
-  _ = played.respond("wait 1")
+  expect played.respond("wait 1") == "No fresh prices have come in.\n{reminder("Wren", "1 Nov")}"
   expect played.respond("order wren").ends_with("Then come home.\n{warning("1 Nov")}")
   expect played.respond("send wren 0").ends_with("expect him on 23 Sep.\n{warning("1 Nov")}")
 }
@@ -143,4 +147,30 @@ test "there's no warning with nothing written, or once no ship may be sent" {
 
   _ = played.respond("wait 1")
   expect played.respond("order petrel sail dun").ends_with("Then come home.")
+}
+
+test "instructions that were written while she was away are warned of as she comes home" {
+  var played = Game(1)
+  for line in ["wait 230", "order wren sail fen", "send wren 0"] { _ = played.respond(line) }
+  expect played.respond("order wren sail jorrow").ends_with("Then come home.")
+  expect played.respond("wait 99")
+    .ends_with("\nFresh prices from 8 ports.\n{reminder("Wren", "19 Nov")}")
+  expect played.respond("send wren 0").ends_with(warning("19 Nov"))
+}
+
+test "each wait before 31 October warns of the ships at the quay that could now be late" {
+  var played = Game(15)
+  for line in ["wait 229", "order wren sail fen", "order petrel sail cor"] {
+    _ = played.respond(line)
+  }
+
+  expect played.respond("wait 2").ends_with("Fresh prices from Jorrow, Kestrand.")
+  expect played.respond("wait 1")
+    == "No fresh prices have come in.\n{reminder("Petrel", "1 Nov")}\n{reminder("Wren", "1 Nov")}"
+
+  for line in ["send petrel 0", "order petrel sail jorrow"] { _ = played.respond(line) }
+  expect played.respond("wait 1").ends_with("Ilvane, Jorrow.\n{reminder("Wren", "2 Nov")}")
+  expect played.respond("wait 99")
+    .ends_with("8 ports.\n{reminder("Petrel", "20 Nov")}\n{reminder("Wren", "8 Nov")}")
+  expect not played.respond("wait 99").contains("If you send") and played.is_over
 }
