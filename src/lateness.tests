@@ -1,6 +1,6 @@
 // The warning that a ship could be home after the note falls due.
 import ./atlas { Port, Ship, home, sailing_days }
-import ./calendar { date }
+import ./calendar { Day, date }
 import ./game { Game, house_of, world_of }
 import ./orders { Instruction }
 
@@ -86,6 +86,11 @@ fn days_in_foul_weather(route: [Port]) -> Int {
   days
 }
 
+fn worst_day(played: Game, lines: [Instruction]) -> Day {
+  longest = routes(lines).map(days_in_foul_weather).max() else panic("there's always a route")
+  world_of(played).today + 1 + longest
+}
+
 type DaysLeft = Int where 1 <= it <= 100
 
 test "each reply warns of the last day of the longest route, just if that's too late" (
@@ -96,8 +101,7 @@ test "each reply warns of the last day of the longest route, just if that's too 
   set_time_limit(120s)
   var played = Game(1)
   _ = played.respond("wait {244 - days_left}")
-  longest = routes(lines).map(days_in_foul_weather).max() else panic("there's always a route")
-  worst = Size(world_of(played).today + 1 + longest)
+  worst = worst_day(played, lines)
   warnings: List<Text> = if worst > 303 { [warning(date(worst))] } else { [] }
 
   _ = played.respond("order {ship} sail jorrow")
@@ -173,4 +177,75 @@ test "each wait before 31 October warns of the ships at the quay that could now 
   expect played.respond("wait 99")
     .ends_with("8 ports.\n{reminder("Petrel", "20 Nov")}\n{reminder("Wren", "8 Nov")}")
   expect not played.respond("wait 99").contains("If you send") and played.is_over
+}
+
+// What a wait should end with, after its fresh prices.
+fn reminders(played: Game) -> List<Text> {
+  Ship.all.filter_map(ship => {
+    berth = house_of(played).berth(ship)
+    may_leave = world_of(played).today < 303 and berth.away is none and not berth.draft.is_empty()
+    worst = worst_day(played, berth.draft)
+    if may_leave and worst > 303 { reminder(ship.title, date(worst)) } else { none }
+  })
+}
+
+type Days = Int where 1 <= it <= 12
+
+type Move =
+  | sail(Ship, Port)
+  | choose(Ship, Port, Port)
+  | strike(Ship)
+  | again(Ship)
+  | send(Ship)
+  | wait(Days?)
+
+fn Move.line(self) -> Text {
+  match self {
+    :sail(ship, to) => "order {ship} sail {to}"
+    :choose(ship, first, second) => "order {ship} sail {first} or {second} to buy salt"
+    :strike(ship) => "strike {ship} 1"
+    :again(ship) => "again {ship}"
+    :send(ship) => "send {ship} 0"
+    :wait(days) => "wait {days.map(it => "{it}") else ""}"
+  }
+}
+
+// The day that a line of a reply gives as a ship's worst, if it's a warning.
+fn day_warned_of(line: Str) -> Text? { copy (try line.cut_text(" as late as ").1).cut(',').0 }
+
+type Autumn = Int where 210 <= it <= 243
+
+test "whatever the player does, send only gives a warning that he has already had that day" (
+  seed: u16,
+  days: Autumn,
+  moves: [Move; 12],
+) {
+  set_time_limit(120s)
+  var played = Game(seed), shown = List<(Day, Ship, List<Instruction>, Text)>()
+  opening: List<Move> = [:sail(:wren, :fennick), :send(:wren), :sail(:petrel, :corvessa)]
+  _ = played.respond("wait {days}")
+  for move in opening + moves {
+    reply = played.respond(move.line())
+    if played.is_over { break }
+
+    today = world_of(played).today
+    for ship in Ship.all {
+      draft = copy house_of(played).berth(ship).draft
+      for line in reply.lines() {
+        is_hers = line.contains("the {ship.title} ") or move.line().contains(" {ship}")
+        if is_hers and day_warned_of(line) is some(day) { shown.push((today, ship, draft, day)) }
+      }
+
+      var sent = copy played
+      if day_warned_of(sent.respond("send {ship} 0")) is some(day) {
+        expect shown.has((today, ship, draft, day))
+      }
+    }
+
+    if move is :wait(_) {
+      lines = reply.lines()
+      prices_at = lines.find_last_where(it => it.contains("resh prices")) else panic("no prices")
+      expect lines[prices_at + 1..].map(it => copy it) == reminders(played)
+    }
+  }
 }
