@@ -15,6 +15,7 @@
 9. The clerk knows only what ships have brought to the house, and asking him changes nothing.
 10. An estimate follows my instructions, keeps my limits and reconciles, as an account does.
 11. On the day that a ship is sent, `due` gives the date that `send` gave. Asking it changes nothing.
+12. `send` never gives the first warning. I've already been shown that worst day, that same day, for those instructions.
 
 ## Other rules
 - Each lot changes hands at the price that it moves the market to, so the first lot bought costs a little more than the price shown. Selling a lot straight back returns the price to just where it was. A price never falls below 1 crown.
@@ -35,6 +36,7 @@
 - `wait` stops when a ship comes home from her voyage or the note falls due. With no number, it also stops at word of a new shortage.
 - A captain's worst day is the latest that he could be home if sent today: by any port of each choice, any number of each line's fallbacks in their order, and three days' weather on every crossing. Staying in a port is no crossing. Prices, limits, purse and cargo play no part.
 - If his worst day is after 31 October, `send` ends with a warning that gives it, and he still goes. So does `estimate`, and so do `order`, `strike` and `again`, when they list instructions for a ship that's at the quay before 31 October.
+- A wait that stops before 31 October ends with a warning for each ship that's at the quay with instructions whose worst day is now after it, in the order of `fleet`. It comes at every such wait, and no wait stops early for it.
 - `due` has a line for each ship, in the order of `fleet`. For one that's away, it counts from the sailing in her captain's latest letter of this voyage, on the day that she left. It allows fair winds to the port that she sailed for, then through the rest of the instructions that she was sent with, and home, by the first port of each choice and no further fallback. Until she first sails, it's the date that `send` gave. A call at home is a port like any other.
 - She "should be home" on a date after today, and "should have been" on today's or an earlier one, which stands until there's later word. After 31 October, either line adds that it's after the note falls due.
 - The price book keeps, once each, every report that has been the house's latest from its port at the end of any day since New Year, whether I looked or not. A good's usual price in a port is the middle one of all those reports, or the lower of the middle two.

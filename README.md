@@ -36,7 +36,11 @@ The Wren comes home with this, having stumbled on a famine at her fallback port:
 
 A captain can also be left to choose, by whatever news has reached him: `sail corvessa or dunmarrow to sell grain; sell grain`. The choice only picks the port, and the next instruction makes the sale. Type `help` for every command.
 
-If a choice, a fallback or the weather could keep him out past 31 October, you're told his worst day as you write his instructions, and again when you send him.
+If a choice, a fallback or the weather could keep him out past 31 October, you're told his worst day while you can still stop him. While his ship is at the quay, you're told as you write his instructions and at the end of every wait, including the one that brings her home:
+
+    If you send the Wren now, she could be home as late as 19 Nov, after the note falls due.
+
+You're told again when you send him, but he still goes.
 
 ## When a ship is due
 `due` tells when each ship should be home:
@@ -133,6 +137,7 @@ The proofs are about the game's figures. They stop short of the words that you t
 - That an estimate is refused in the same words as `send`, and ends with any warning.
 - That the closing figures list every lot that was aboard, sold or not.
 - That the warning is given just when his worst day is after 31 October, with that date, and that a ship that's sent with no warning is home in time.
+- That a wait ends with the right warnings, and that `send` never gives the first one.
 - That `due` goes only by letters that have reached you, and that each letter ends with a sailing. The two games that are played side by side ask for it too.
 - That `due` isn't moved by what you write for her next voyage.
 - That `due` prints the right words and dates, and on the day of sending, the date that `send` printed. Its lines are compared each day with ones that are worked out by hand.

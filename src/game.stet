@@ -96,14 +96,35 @@ fn Game.obey(edit self, command: Command) -> Text {
 
 fn Game.read_over(self, ship: Ship) -> Text { books.draft(@house, ship) + @late_warning(ship) }
 
-// A line to end a reply with, if the ship could be sent today and might then be home too late.
-fn Game.late_warning(self, ship: Ship) -> Text {
+// Her worst day, if she could be sent today and might then be home too late.
+fn Game.late_day(self, ship: Ship) -> Day? {
   berth = @house.berth(ship)
-  if berth.away is not none or berth.draft.is_empty() or @world.today >= bank.due_day { return "" }
+  if berth.away is not none or berth.draft.is_empty() or @world.today >= bank.due_day {
+    return none
+  }
 
   worst = @world.today + 1 + orders.longest_days(berth.draft)
-  if worst <= bank.due_day { return "" }
+  if worst > bank.due_day { worst } else { none }
+}
+
+// A line to end a reply about that ship with, if she might be late.
+fn Game.late_warning(self, ship: Ship) -> Text {
+  worst = @late_day(ship) else return ""
   "\nAt worst he could be home as late as {date(worst)}, after the note falls due."
+}
+
+// The lines to end a wait with, one for each ship that might now be late.
+fn Game.late_reminders(self) -> Text {
+  var lines = ""
+  for ship in Ship.all {
+    worst = @late_day(ship) else continue
+    lines.add(
+      "\nIf you send the {ship.title} now, she could be home as late as {date(worst)}, "
+        + "after the note falls due."
+    )
+  }
+
+  lines
 }
 
 fn Game.check_ships_may_leave(self) {
@@ -242,7 +263,7 @@ fn Game.wait(edit self, days: Int?) -> Text {
   }
 
   lines.push(letters.fresh_prices(before, @world.home_news()))
-  lines.join("\n")
+  lines.join("\n") + @late_reminders()
 }
 
 data Events { has_homecoming: Bool, has_new_shortage: Bool }
