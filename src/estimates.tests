@@ -143,7 +143,7 @@ test "an estimate is refused as a sailing would be, and begins with the cargo ab
     """
 }
 
-test "an estimate counts no late fees, ends with the warning, and is refused once the note is due" {
+test "an estimate counts late fees, ends with the warning, and is refused once the note is due" {
   var played = game_after(15, [
     "wait 228",
     "order wren buy 10 wool; sail brinewick; sell wool min 900 else hespera any",
@@ -166,6 +166,7 @@ test "an estimate counts no late fees, ends with the warning, and is refused onc
       wool              0     +10     -10               0
 
       After 432 in wages for 24 days, it would gain 198 (8 a day).
+      After 4,800 in fees for 8 days late, it would lose 4,602.
     At worst he could be home as late as 17 Nov, after the note falls due.
     """
 
@@ -175,6 +176,41 @@ test "an estimate counts no late fees, ends with the warning, and is refused onc
 
   expect played.respond("estimate petrel 0")
     == "The note is due, and the bank will let no ship leave."
+}
+
+const spice_run = "order wren sail kes; buy spice max 240; sail home; sell spice"
+
+test "a gain that the late fees would turn into a loss is shown as one" {
+  var played = game_after(1, ["wait 235", spice_run])
+  expect played.respond("estimate wren 9000").lines().last_items(3) == [
+    "  After 234 in wages for 13 days, it would gain 1,251 (96 a day).",
+    "  After 2,400 in fees for 4 days late, it would lose 1,149.",
+    "At worst he could be home as late as 10 Nov, after the note falls due.",
+  ]
+}
+
+test "the fees begin on 1 November, and leave the cargo aside as the wages do" {
+  var played = game_after(1, ["wait 231", spice_run])
+  expect played.respond("estimate wren 9000")
+    .ends_with(" a day).\nAt worst he could be home as late as 6 Nov, after the note falls due.")
+
+  _ = played.respond("wait 1")
+  expect played.respond("estimate wren 9000").lines().last_items(3)[..2] == [
+    "  After 234 in wages for 13 days, it would gain 2,541 (195 a day).",
+    "  After 600 in fees for 1 day late, it would gain 1,941.",
+  ]
+
+  _ = played.respond("strike wren 4")
+  expect played.respond("estimate wren 9000").lines().last_items(3)[..2] == [
+    "  After 234 in wages for 13 days, it would lose 6,294 (484 a day), cargo aside.",
+    "  After 600 in fees for 1 day late, it would lose 6,894, cargo aside.",
+  ]
+}
+
+test "she's charged every late day, though another ship will be later still" {
+  var played = game_after(1, ["wait 235", "order petrel sail jor", "send petrel 0", spice_run])
+  expect played.respond("estimate wren 9000")
+    .contains("\n  After 2,400 in fees for 4 days late, it would lose 1,149.\n")
 }
 
 // Every good costs the same in every port.
