@@ -1,5 +1,6 @@
 import ./advice
-import ./game { Game }
+import ./atlas { Ship }
+import ./game { Game, number }
 import ./orders
 
 // The game with that seed, once those lines have been typed.
@@ -211,6 +212,34 @@ test "she's charged every late day, though another ship will be later still" {
   var played = game_after(1, ["wait 235", "order petrel sail jor", "send petrel 0", spice_run])
   expect played.respond("estimate wren 9000")
     .contains("\n  After 2,400 in fees for 4 days late, it would lose 1,149.\n")
+}
+
+type Autumn = Int where 225 <= it <= 243
+
+// She makes no trade, so the clerk has no price to guess at, and only the weather can surprise him.
+test "an estimate's last figure is what the voyage does to the closing balance, in fair winds" (
+  seed: u16,
+  days: Autumn,
+  ship: Ship,
+  to: Port,
+) {
+  set_time_limit(120s)
+  var played = game_after(seed, ["wait {days}", "order {ship} sail {to}"])
+  reckoned = played.respond("estimate {ship} 0")
+  words = reckoned.words().list()
+  lose_at = words.find_last_where(word => word == "lose") else panic("wages alone are a loss")
+  promised = number(words[lose_at + 1].trim_suffix("."))
+
+  _ = played.respond("send {ship} 0")
+  var closing = ""
+  while not played.is_over { closing = played.respond("wait 99") }
+  balance = closing.lines().last_items(2)[0]
+  lost = 9000 - 50_000 - number(balance.words().last() else "")
+  if played.respond("account {ship}").contains("wages for {1 + 2 * sailing_days(home, to)} day") {
+    expect lost == promised
+  } else {
+    expect lost > promised
+  }
 }
 
 // Every good costs the same in every port.

@@ -131,11 +131,22 @@ fn by_hand(heard: [Report], played: Game, ship: Ship, purse: Int) -> List<Text> 
   days = sheet.day - today
   wages = days * [36, 26, 18][Int(ship)]
   gain = sheet.cash - purse - wages
+  stop = if sheet.cargo == cargo { "." } else { ", cargo aside." }
   summary = "After {wages.with_commas()} in wages for {days.with_noun("day")}, it would "
     + "{if gain < 0 { "lose" } else { "gain" }} {gain.abs().with_commas()} "
-    + "({(gain.abs() / days).with_commas()} a day)"
-    + if sheet.cargo == cargo { "." } else { ", cargo aside." }
-  sheet.lines + ["", summary]
+    + "({(gain.abs() / days).with_commas()} a day){stop}"
+  sheet.lines.extend(["", summary])
+
+  if sheet.day > 303 {
+    late = sheet.day - 303
+    left = gain - 600 * late
+    sheet.lines.push(
+      "After {(600 * late).with_commas()} in fees for {late.with_noun("day")} late, it would "
+        + "{if left < 0 { "lose" } else { "gain" }} {left.abs().with_commas()}{stop}"
+    )
+  }
+
+  sheet.lines
 }
 
 fn unpadded(lines: [Str]) -> List<Text> { lines.map(line => line.words().list().join(" ")) }
@@ -207,6 +218,27 @@ test "any instructions are estimated as they would be by hand, with the cargo th
 
   text = "{instructions.map(it => it.text()).join("; ")}; sell 2 salt"
   expect_as_by_hand(heard.keys(), edit played, ship, text, min(purse, house_of(played).cash))
+}
+
+type Autumn = Int where 220 <= it <= 243
+
+test "a voyage that may end after 31 October is estimated as it would be by hand" (
+  seed: u16,
+  days: Autumn,
+  ship: Ship,
+  lines: [Line; 5],
+  purse: Purse,
+) {
+  set_time_limit(120s)
+  var played = Game(seed)
+  _ = played.respond("wait {days}")
+  expect_as_by_hand(
+    reports_heard(seed, opening_day + days),
+    edit played,
+    ship,
+    lines.map(it => it.instruction().text()).join("; "),
+    purse,
+  )
 }
 
 test "odd voyages are estimated as they would be by hand" {
