@@ -45,7 +45,8 @@
 - `estimate SHIP CROWNS` works through her instructions as if she were sent today with that purse and the cargo aboard, in fair winds, at the prices that he expects on each day. Limits, fallbacks, purse and hold work as for a captain, and each lot moves the price. It's refused whenever `send` would be, in the same words.
 - A price that an estimate has moved is the latest for the rest of that estimate, dated that day, and fades toward the same usual price. That holds even if a later trade moves it back. A trade of no lots moves nothing.
 - In an estimate, a choice goes by what he expects in those ports on the day of choosing, with ties as for a captain. It prints no prices, and staying in port prints nothing.
-- An estimate is laid out like an account, with the port's latest real report before each trade. It ends with the gain or loss after wages, where zero is a gain, and with that by the day, less its fraction. It counts no late fees.
+- An estimate is laid out like an account, with the port's latest real report before each trade. It ends with the gain or loss after wages, where zero is a gain, and with that by the day, less its fraction.
+- If an estimate has her home after 31 October, another line gives the fees, and the gain or loss after those too, before any warning. She's charged every late day, whatever my other ships are doing. Zero is a gain there too, and ", cargo aside" goes on both lines or neither.
 - `ventures SHIP [PORT]` lists the five best cargoes to load at that port, or else at home, if she were sent there today, empty and with money enough, and carried one good straight to one other port in fair winds. She takes lots while the next would fetch more than it costs, up to her hold. Each shows the latest real reports from both ports.
 - A venture's gain is after wages for that one crossing, and must be above zero. They rank by gain per day of that crossing, less its fraction. A tie goes to the port that's first in the alphabet, and then to the good that's first in `prices`.
 - `ventures` answers even while she's away, or once the note is due and no ship may leave.

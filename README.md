@@ -71,6 +71,11 @@ It counts from the last sailing that you've had word of, in fair winds, through 
 
       After 396 in wages for 11 days, it would lose 2,621 (238 a day).
 
+If that has her home after 31 October, he counts the bank's fees too, as if she alone kept it waiting:
+
+      After 234 in wages for 13 days, it would gain 1,251 (96 a day).
+      After 2,400 in fees for 4 days late, it would lose 1,149.
+
 ## What's proved
 The proofs are about the game's figures. They stop short of the words that you type and the words that are printed, and they don't rule out a crash.
 
@@ -133,7 +138,7 @@ The proofs are about the game's figures. They stop short of the words that you t
 - That "Known to have sailed for it" counts each cargo on any list that you could have read since 1 March, unless it could have landed, and never falls until there's later word from that port.
 - That every price on the screen has its place and date, and the right ones. Each is read back and compared with a record of what really happened, and the closing auction with sums of its own.
 - That the book is brought up to date on every day since New Year, and has word of every port by 1 March.
-- That the book's pages, estimates and ventures are printed with the right figures, and with the real reports that the clerk went by. Each is compared with one that's worked out by hand, and so are an estimate's wages, gain and daily figure.
+- That the book's pages, estimates and ventures are printed with the right figures, and with the real reports that the clerk went by. Each is compared with one that's worked out by hand, and so are an estimate's wages, late fees, gain and daily figure.
 - That an estimate is refused in the same words as `send`, and ends with any warning.
 - That the closing figures list every lot that was aboard, sold or not.
 - That the warning is given just when his worst day is after 31 October, with that date, and that a ship that's sent with no warning is home in time.

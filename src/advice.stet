@@ -1,6 +1,7 @@
 // Shows what the clerk has worked out. Each figure comes with the real reports that he went by.
 import ./atlas { Good, Port, Ship }
-import ./calendar { date }
+import ./bank
+import ./calendar { Day, date }
 import ./estimates { Estimate }
 import ./logbook
 import ./price_book { PriceBook }
@@ -21,15 +22,31 @@ pub fn estimate(book: PriceBook, reckoned: Estimate) -> Text {
     if entry.next != entry.place { lines.push("{heading}Would sail for {entry.next.title}.") }
   }
 
-  lines.extend(logbook.ending(account, summary(reckoned)))
+  lines.extend(logbook.ending(account, summary(reckoned, book.today)))
   lines.join("\n")
 }
 
-fn summary(reckoned: Estimate) -> Text {
-  outcome = if reckoned.profit() >= 0 { "gain" } else { "lose" }
-  crowns = reckoned.profit().abs()
-  "After {reckoned.wages().with_commas()} in wages for {reckoned.days.with_noun("day")}, "
-    + "it would {outcome} {crowns.with_commas()} ({(crowns / reckoned.days).with_commas()} a day)"
+fn summary(reckoned: Estimate, today: Day) -> List<Text> {
+  daily = reckoned.profit().abs() / reckoned.days
+  var sentences: List<Text> = [
+    "After {reckoned.wages().with_commas()} in wages for {reckoned.days.with_noun("day")}, "
+      + "it would {outcome(reckoned.profit())} ({daily.with_commas()} a day)",
+  ]
+
+  home_on = today + reckoned.days
+  if bank.days_late(home_on) > 0 {
+    fees = bank.late_fees(home_on)
+    sentences.push(
+      "After {fees.with_commas()} in fees for {bank.days_late(home_on).with_noun("day")} late, "
+        + "it would {outcome(reckoned.profit() - fees)}"
+    )
+  }
+
+  sentences
+}
+
+fn outcome(profit: Int) -> Text {
+  "{if profit >= 0 { "gain" } else { "lose" }} {profit.abs().with_commas()}"
 }
 
 pub fn best_cargoes(book: PriceBook, ship: Ship, from: Port) -> Text {

@@ -9,14 +9,17 @@ pub const due_day = 303  // 31 October.
 // Three ships on good rounds earn about 500 a day, so it doesn't pay to keep them out.
 pub const daily_late_fee = 600
 
+pub fn days_late(day: Day) -> Int { max(day - due_day, 0) }
+
+// What the bank charges for being kept waiting until that day.
+pub fn late_fees(day: Day) -> Int { days_late(day) * daily_late_fee }
+
 // `cargo` is whatever was still aboard the ships, and `auction` is the sale of it.
 pub data Reckoning { day: Day, cash: Int, cargo: Cargo, auction: List<Deal> }
 
-fn Reckoning.days_late(self) -> Int { max(@day - due_day, 0) }
-
 // What's left once the bank has been paid.
 pub fn Reckoning.fortune(self) -> Int {
-  @cash + @auction.sum(deal => deal.crowns) - note - @days_late() * daily_late_fee
+  @cash + @auction.sum(deal => deal.crowns) - note - late_fees(@day)
 }
 
 pub fn Reckoning.is_solvent(self) -> Bool {
@@ -47,10 +50,8 @@ pub fn Reckoning.text(self, quay: Str) -> Text {
   }
 
   lines.push(item("The bank's note", -note))
-  if @days_late() > 0 {
-    lines.push(
-      item("Fees for {@days_late().with_noun("day")} late", -@days_late() * daily_late_fee)
-    )
+  if days_late(@day) > 0 {
+    lines.push(item("Fees for {days_late(@day).with_noun("day")} late", -late_fees(@day)))
   }
 
   lines.push(item("Balance", @fortune()))

@@ -243,8 +243,13 @@ test "an estimate's last figure is what the voyage does to the closing balance, 
 }
 
 // Every good costs the same in every port.
-fn in_a_flat_world(instructions: Str, salt: Size = 0, price: market.Price = 50) -> Text {
-  book = price_book.book_of(Port.all.map(place => (place, price)))
+fn in_a_flat_world(
+  instructions: Str,
+  salt: Size = 0,
+  price: market.Price = 50,
+  today: Day = 0,
+) -> Text {
+  book = price_book.book_of(Port.all.map(place => (place, price)), today)
   voyage = Voyage(:wren, orders.parse_all(instructions), 0, [0, salt, 0, 0, 0, 0])
   advice.estimate(book, work_through(book, voyage))
 }
@@ -261,4 +266,11 @@ test "breaking even is a gain" {
     .ends_with("After 18 in wages for 1 day, it would gain 0 (0 a day), cargo aside.")
   expect in_a_flat_world("sell salt", salt: 1, price: 18)
     .ends_with("After 18 in wages for 1 day, it would lose 1 (1 a day), cargo aside.")
+}
+
+test "breaking even after the fees is a gain too" {
+  expect in_a_flat_world("sell salt; sail dun", salt: 1, price: 733, today: 297)
+    .ends_with("After 600 in fees for 1 day late, it would gain 0, cargo aside.")
+  expect in_a_flat_world("sell salt; sail dun", salt: 1, price: 732, today: 297)
+    .ends_with("After 600 in fees for 1 day late, it would lose 1, cargo aside.")
 }

@@ -17,15 +17,17 @@ pub fn settlement(voyage: Settlement) -> Text {
 
   var lines: List<Text> = ["{account.ship.captain}'s account of the {account.ship.title}'s voyage:"]
   lines.extend(entries(account.entries))
-  lines.extend(ending(account, "After {wages} in wages for {days}, the voyage {outcome} {crowns}"))
+  lines.extend(ending(account, [
+    "After {wages} in wages for {days}, the voyage {outcome} {crowns}",
+  ]))
   lines.join("\n")
 }
 
-// The totals of an account, and then the sentence that sums it up.
-pub fn ending(account: Account, summary: Str) -> List<Text> {
+// The totals of an account, and then the sentences that sum it up.
+pub fn ending(account: Account, summary: [Text]) -> List<Text> {
   aside = if account.cargo == account.cargo_out { "" } else { ", cargo aside" }
   totals = reconciliation(account).lines().map(line => "  {line}")
-  [""] + totals + ["", "  {summary}{aside}."]
+  [""] + totals + [""] + summary.map(sentence => "  {sentence}{aside}.")
 }
 
 pub fn letter(ship: Ship, letter: Letter) -> Text {

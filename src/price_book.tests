@@ -15,10 +15,14 @@ fn word_from(place: Port, day: Day, price: Price) -> News {
   news
 }
 
-// A book with one report from each of those ports.
-pub fn book_of(prices: [(Port, Price)]) -> PriceBook {
+// A book with one report from each of those ports. It's kept up until `today`, if that's later.
+pub fn book_of(prices: [(Port, Price)], today: Day = 0) -> PriceBook {
   var book = PriceBook()
   for (place, price) in prices { book.update(word_from(place, book.today, price)) }
+
+  var news = News(home)
+  while news.day < max(today, book.today) { news.pass_day() }
+  book.update(news)
   book
 }
 
