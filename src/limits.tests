@@ -1,5 +1,7 @@
 // Where a price limit holds, and the remark on a fallback that has none before it.
-import ./game { Game }
+import ./atlas { Ship }
+import ./game { Game, house_of }
+import ./orders { Side }
 
 fn remark(line: Int) -> Text {
   "Line {line} has no limit before an \"else\", so he'll take any price there rather than fall back."
@@ -41,4 +43,42 @@ test "each such line has one remark, after the list and before any warning" {
     remark(2),
     "At worst he could be home as late as 14 Dec, after the note falls due.",
   ]
+}
+
+// What's typed for one port of a line. No market can meet the limit.
+type Terms = nothing | any_price | limit
+type Fallbacks = List<Terms> where it.size <= 3
+data Line { side: Side, terms: Terms, fallbacks: Fallbacks }
+
+table typed(side: Side, terms: Terms) -> Str {
+  _     | :nothing   => ""
+  _     | :any_price => "any"
+  :buy  | :limit     => "max 1"
+  :sell | :limit     => "min 9999"
+}
+
+fn Line.text(self) -> Text {
+  "{@side} 1 salt {typed(@side, @terms)}"
+    + @fallbacks.map(terms => " else dun {typed(@side, terms)}").join("")
+}
+
+test "a line is remarked on just if no price could send him through all of its fallbacks" (
+  ship: Ship,
+  lines: [Line; 4],
+) {
+  var played = Game(1)
+  written = "buy 4 salt; {lines.map(it => it.text()).join("; ")}"
+  listed = played.respond("order {ship} {written}")
+  _ = played.respond("send {ship} 9000")
+  expect played.respond("again {ship}") == listed
+
+  _ = played.respond("wait 99")
+  entries = house_of(played).last_voyage(ship).account.entries
+  var remarks = List<Text>()
+  for at, line in lines {
+    ports_tried = entries.count(it => it.step.line == at + 1)
+    if ports_tried <= line.fallbacks.size { remarks.push(remark(at + 2)) }
+  }
+
+  expect listed.lines()[lines.size + 3..].map(it => copy it) == remarks
 }
