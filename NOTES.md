@@ -28,6 +28,7 @@
 - `news PORT` lists the cargoes of 12 days. "Known to have sailed for it", in `news` and in a wait's headlines, counts once each cargo that those lists could have shown me on any day since 1 March, whether I looked or not. It leaves out one that could have landed by the date of the shortage's report. Only the house keeps that count, and rivals and captains don't know it.
 - Only a price limit sends a captain to a fallback, even for one lot. A full hold or an empty purse doesn't. If the next lot is beyond both his limit and his purse, he goes, as long as he has a crown left. That holds even if he may buy nothing there.
 - A sale with no limit has one of 1 crown, since no lot is given away. At that price he goes to his fallback, and the account says "Too cheap".
+- When `order`, `strike` or `again` lists instructions, even while she's away, one remark follows the list for each buy or sell that has an "else" with no limit in force just before it. They come in order, before any warning. The line is still accepted, and a seller who's remarked on still falls back at 1 crown. `fleet`, `estimate` and `send` make no such remark.
 - A captain who has fewer lots aboard than he's told to sell sells those, and his account only remarks on it if he had none.
 - A choice of ports only picks the port, and makes no trade. A tie goes to the one named first. A port with no news is passed over, unless none has any.
 - Cargo that's unsold stays aboard for the next voyage. When the books close, it's sold at home for what it fetches. Any lots that are left once the price is down to 1 crown fetch nothing, and are listed as having found no buyer.

@@ -36,6 +36,8 @@ The Wren comes home with this, having stumbled on a famine at her fallback port:
 
 A captain can also be left to choose, by whatever news has reached him: `sail corvessa or dunmarrow to sell grain; sell grain`. The choice only picks the port, and the next instruction makes the sale. Type `help` for every command.
 
+It's a limit that sends him on to a fallback. So if you write `sell grain else dunmarrow min 100`, with no limit before the `else`, the list of his instructions ends with a remark that he'll take any price at the first port.
+
 If a choice, a fallback or the weather could keep him out past 31 October, you're told his worst day while you can still stop him. While his ship is at the quay, you're told as you write his instructions and at the end of every wait, including the one that brings her home:
 
     If you send the Wren now, she could be home as late as 19 Nov, after the note falls due.
@@ -147,6 +149,7 @@ The proofs are about the game's figures. They stop short of the words that you t
 - That `due` isn't moved by what you write for her next voyage.
 - That `due` prints the right words and dates, and on the day of sending, the date that `send` printed. Its lines are compared each day with ones that are worked out by hand.
 - That typed instructions are read as meant, and are the ones that the captain is given.
+- That a line is remarked on just when it has an "else" with no limit before it.
 - That a voyage's purse is carried unchanged from port to port, and its account is settled once, on the day that it comes home.
 - That a letter from a call at home is shown on that day, and in `fleet`.
 - That letters and accounts are printed in full and in order, add up, and agree with the wages, the strongbox and the closing figures.

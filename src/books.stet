@@ -5,7 +5,7 @@ import ./calendar { Day, date }
 import ./house { Berth, Departure, House }
 import ./logbook
 import ./news { Letter, News }
-import ./orders { fair_days_to_go }
+import ./orders { Instruction, fair_days_to_go }
 
 pub fn draft(house: House, ship: Ship) -> Text {
   instructions = house.berth(ship).draft
@@ -15,6 +15,21 @@ pub fn draft(house: House, ship: Ship) -> Text {
   }
 
   "To {ship.captain} of the {ship.title}, for the next voyage:\n{orders.listing(instructions)}"
+    + remarks_on_fallbacks(instructions)
+}
+
+fn remarks_on_fallbacks(instructions: [Instruction]) -> Text {
+  var lines = ""
+  for index, instruction in instructions {
+    if instruction is :trade(trade) and trade.lacks_limit_before_fallback() {
+      lines.add(
+        "\nLine {index + 1} has no limit before an \"else\", "
+          + "so he'll take any price there rather than fall back."
+      )
+    }
+  }
+
+  lines
 }
 
 // A ship that's away is known only by her captain's letters.

@@ -2,6 +2,7 @@
 import ./atlas { Port, Ship, home, sailing_days }
 import ./calendar { Day, date }
 import ./game { Game, house_of, world_of }
+import ./limits { remark }
 import ./orders { Instruction }
 
 fn warning(day: Str) -> Text {
@@ -91,6 +92,18 @@ fn worst_day(played: Game, lines: [Instruction]) -> Day {
   world_of(played).today + 1 + longest
 }
 
+// What comes between a list of instructions and its warning.
+fn remarks(lines: [Instruction]) -> List<Text> {
+  var found = List<Text>()
+  for at, line in lines {
+    :trade(trade) = line else continue
+    limits = [trade.limit] + trade.fallbacks.map(it => it.limit)
+    if limits[..trade.fallbacks.size].any(it => it is none) { found.push(remark(at + 1)) }
+  }
+
+  found
+}
+
 type DaysLeft = Int where 1 <= it <= 100
 
 test "each reply warns of the last day of the longest route, just if that's too late" (
@@ -107,7 +120,8 @@ test "each reply warns of the last day of the longest route, just if that's too 
   _ = played.respond("order {ship} sail jorrow")
   _ = played.respond("order {ship} {typed(lines)}")
   for command in ["strike {ship} 1", "order {ship}"] {
-    expect played.respond(command).lines()[lines.size + 2..].map(it => copy it) == warnings
+    expect played.respond(command).lines()[lines.size + 2..].map(it => copy it)
+      == remarks(lines) + warnings
   }
 
   expect played.respond("send {ship} 0").lines()[2..].map(it => copy it) == warnings

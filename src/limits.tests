@@ -3,7 +3,7 @@ import ./atlas { Ship }
 import ./game { Game, house_of }
 import ./orders { Side }
 
-fn remark(line: Int) -> Text {
+pub fn remark(line: Int) -> Text {
   "Line {line} has no limit before an \"else\", so he'll take any price there rather than fall back."
 }
 

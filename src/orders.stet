@@ -121,6 +121,17 @@ pub fn listing(instructions: [Instruction]) -> Text {
   text + "  Then come home."
 }
 
+// Only a limit sends a captain on to a fallback, so each port but the last needs one.
+pub fn Trade.lacks_limit_before_fallback(self) -> Bool {
+  var limit = @limit
+  for fallback in @fallbacks {
+    if limit is none { return true }
+    limit = fallback.limit
+  }
+
+  false
+}
+
 // How long a ship in `from` would take to get home in fair weather, with no fallback, and taking
 // the first port of each choice.
 pub fn planned_days(instructions: [Instruction], from: Port = home) -> Size {
