@@ -82,3 +82,19 @@ test "a line is remarked on just if no price could send him through all of its f
 
   expect listed.lines()[lines.size + 3..].map(it => copy it) == remarks
 }
+
+test "a limit holds only from where it's written and within its line, and the help says so" {
+  var played = Game(15)
+  expect played.respond("order petrel buy wool else fen max 90 else cor; buy wool").lines()[1..3]
+    == ["  1. buy all wool else Fennick max 90 else Corvessa max 90", "  2. buy all wool"]
+
+  _ = played.respond("order wren buy wool; sell wool min 500; sail gul; sell wool")
+  _ = played.respond("send wren 3000")
+  expect played.respond("wait 99").contains("(price 100 to 83).")
+
+  help = played.respond("help").words().list().join(" ")
+  expect help.contains(
+    "A limit only holds from where it's written, and within that one buy or sell."
+  )
+  expect not help.contains("A limit stands until")
+}
