@@ -36,7 +36,7 @@ The Wren comes home with this, having stumbled on a famine at her fallback port:
 
 A captain can also be left to choose, by whatever news has reached him: `sail corvessa or dunmarrow to sell grain; sell grain`. The choice only picks the port, and the next instruction makes the sale. Type `help` for every command.
 
-It's a limit that sends him on to a fallback. So if you write `sell grain else dunmarrow min 100`, with no limit before the `else`, the list of his instructions ends with a remark that he'll take any price at the first port.
+A limit only holds from where it's written, and within that one buy or sell. It's a limit that sends him on to a fallback, so if you write `sell grain else dunmarrow min 100`, with no limit before the `else`, the list of his instructions ends with a remark that he'll take any price at the first port.
 
 If a choice, a fallback or the weather could keep him out past 31 October, you're told his worst day while you can still stop him. While his ship is at the quay, you're told as you write his instructions and at the end of every wait, including the one that brings her home:
 

@@ -40,7 +40,9 @@ pub fn help() -> Text {
     With no LOTS, he buys all that he can, or sells all that he has. Each lot moves
     the price against him by about 1%, and he stops at your limit. If it's the limit
     that stops him, he takes the rest of the order to the next port after "else",
-    and carries on from there. A limit stands until you write another, or "any".
+    and carries on from there. A limit only holds from where it's written, and
+    within that one buy or sell. There it carries on to each later "else", until
+    you write another, or "any".
 
     Given a choice of ports, he goes by the latest prices that have reached him.
     That only picks the port, so write the buy or the sell as the next instruction.

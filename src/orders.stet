@@ -84,7 +84,8 @@ fn parse_trade(side: Side, typed: [Str]) -> Trade {
   Trade { side, good, lots, limit, fallbacks }
 }
 
-// A limit stands until another is written, so that leaving it out never throws a cargo away.
+// Within one trade, a limit stands until another is written, so that leaving it out of a fallback
+// never throws a cargo away.
 fn parse_limit(side: Side, typed: [Str], standing: Price?) -> Price? {
   match typed {
     [] => standing
