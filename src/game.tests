@@ -532,7 +532,13 @@ test "looking at things, or a mistake, changes nothing" {
 test "the help tells of the price book and the clerk, and how he guesses" {
   var game = Game(1)
   help = game.respond("help")
-  for phrase in ["prices [PORT]", "estimate SHIP CROWNS", "ventures SHIP [PORT]", "30 days old"] {
+  for phrase in [
+    "prices [PORT]",
+    "estimate SHIP CROWNS",
+    "ventures SHIP [PORT]",
+    "30 days old",
+    "takes her to be empty",
+  ] {
     expect help.contains(phrase)
   }
 }

@@ -54,6 +54,31 @@ test "she takes no more than her hold" {
   ]
 }
 
+test "the clerk says that he takes her to be empty, if she's at the quay with cargo" {
+  var played = Game(15)
+  for line in [
+    "order wren sail fen; buy grain",
+    "send wren 3000",
+    "order petrel buy 1 wool",
+    "send petrel 500",
+    "wait 1",
+  ] {
+    _ = played.respond(line)
+  }
+
+  expect played.respond("ventures petrel fennick")
+    .ends_with(" on 14 Feb.\nShe has 1 lot aboard, but the clerk takes her to be empty.")
+
+  _ = played.respond("wait 99")
+  at_the_quay = played.respond("ventures wren")
+  expect at_the_quay.lines()[1].starts_with("  23 wool for Brinewick")
+
+  for line in ["order wren sail cor", "send wren 0"] { _ = played.respond(line) }
+  expect at_the_quay
+    == played.respond("ventures wren")
+      + "\nShe has 30 lots aboard, but the clerk takes her to be empty."
+}
+
 test paying_load {
   50, 52, 30 => Load { lots: 0, cost: 0, proceeds: 0 }
   50, 53, 30 => Load { lots: 1, cost: 51, proceeds: 52 }
