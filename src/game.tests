@@ -575,7 +575,7 @@ test "an estimate is refused just when a sailing would be, and in the same words
 
 const looks = [
   "prices", "news", "fleet", "account marigold", "account petrel", "account wren", "retire",
-  "chart", "due",
+  "chart", "due", "ventures marigold", "ventures petrel", "ventures wren",
 ]
 
 // All that the player can see without letting a day go by.

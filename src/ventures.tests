@@ -162,6 +162,39 @@ test "the best cargoes are those that would be found by hand" (seed: u16, days: 
   }
 }
 
+type Purchase = Int where 1 <= it <= 20
+type Purchases = List<(Good, Purchase)> where it.size <= 4
+
+test "whatever the fleet shows aboard a ship at the quay, the clerk owns to leaving it out" (
+  ship: Ship,
+  from: Port,
+  purchases: Purchases,
+) {
+  var played = Game(1)
+  written = purchases.map(((good, lots)) => "buy {lots} {good}").join("; ")
+  for line in ["order {ship} sail home; {written}", "send {ship} 9000", "wait 1"] {
+    _ = played.respond(line)
+  }
+
+  lading = played.respond("fleet").cut_text("at the quay, with ").1?.cut('.').0 else ""
+  aboard = lading.words().filter_map(word => word.to_int()).sum()
+  remarks = Ship.all.map(it => played.respond("ventures {it} {from}").contains("aboard"))
+  expect remarks == Ship.all.map(it => it == ship and not purchases.is_empty())
+  at_the_quay = played.respond("ventures {ship} {from}")
+
+  // Once she's sent, the house can't know what she has. His figures are the same.
+  for line in ["again {ship}", "send {ship} 0"] { _ = played.respond(line) }
+  away = played.respond("ventures {ship} {from}")
+  expect not away.contains("aboard")
+  expect at_the_quay
+    == away
+      + if aboard == 0 {
+        ""
+      } else {
+        "\nShe has {aboard.with_noun("lot")} aboard, but the clerk takes her to be empty."
+      }
+}
+
 test "the clerk still lists cargoes once no ship may leave" {
   var played = Game(15)
   for line in ["wait 243", "order wren sail jor", "send wren 0", "wait 1"] {
