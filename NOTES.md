@@ -51,6 +51,7 @@
 - `ventures SHIP [PORT]` lists the five best cargoes to load at that port, or else at home, if she were sent there today, empty and with money enough, and carried one good straight to one other port in fair winds. She takes lots while the next would fetch more than it costs, up to her hold. Each shows the latest real reports from both ports.
 - A venture's gain is after wages for that one crossing, and must be above zero. They rank by gain per day of that crossing, less its fraction. A tie goes to the port that's first in the alphabet, and then to the good that's first in `prices`.
 - `ventures` answers even while she's away, or once the note is due and no ship may leave.
+- If she's at the quay with any cargo, `ventures` ends by saying how many lots she has aboard, of all goods together, even after "None." Its figures still take her to be empty. Nothing is said of a ship that's away.
 - No ship may be sent on or after 31 October. The books close by themselves once that day has come and every ship is home.
 - Retiring early takes every ship at home, and the whole note in the strongbox.
 - Solvent means that the strongbox, with what the unsold cargo fetches, covers the note and any late fees.

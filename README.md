@@ -56,7 +56,7 @@ It counts from the last sailing that you've had word of, in fair winds, through 
 ## The price book and the clerk
 `prices fennick` shows that port's last ten reports, and its usual prices, which are the middle ones of every report since New Year. Your clerk expects the latest price to fade to the usual one as its report ages to 30 days. He knows nothing of other ships or the weather.
 
-`ventures wren` lists his five best cargoes to load at home, and `ventures wren fennick` those to load there. `estimate marigold 9000` works through her instructions before you send her:
+`ventures wren` lists his five best cargoes to load at home, and `ventures wren fennick` those to load there. For those he takes her to be empty, and says so if she's at the quay with cargo. `estimate marigold 9000` works through her instructions before you send her:
 
     The clerk's estimate of the Marigold's voyage, in fair winds:
        2 Mar  Aldermouth  Would sail for Fennick.
@@ -141,6 +141,7 @@ The proofs are about the game's figures. They stop short of the words that you t
 - That every price on the screen has its place and date, and the right ones. Each is read back and compared with a record of what really happened, and the closing auction with sums of its own.
 - That the book is brought up to date on every day since New Year, and has word of every port by 1 March.
 - That the book's pages, estimates and ventures are printed with the right figures, and with the real reports that the clerk went by. Each is compared with one that's worked out by hand, and so are an estimate's wages, late fees, gain and daily figure.
+- That `ventures` tells of the cargo aboard a ship at the quay, and of none that's away.
 - That an estimate is refused in the same words as `send`, and ends with any warning.
 - That the closing figures list every lot that was aboard, sold or not.
 - That the warning is given just when his worst day is after 31 October, with that date, and that a ship that's sent with no warning is home in time.

@@ -1,8 +1,10 @@
 // Shows what the clerk has worked out. Each figure comes with the real reports that he went by.
+import ./account { lots_in }
 import ./atlas { Good, Port, Ship }
 import ./bank
 import ./calendar { Day, date }
 import ./estimates { Estimate }
+import ./house { Berth }
 import ./logbook
 import ./price_book { PriceBook }
 import ./ventures
@@ -49,7 +51,7 @@ fn outcome(profit: Int) -> Text {
   "{if profit >= 0 { "gain" } else { "lose" }} {profit.abs().with_commas()}"
 }
 
-pub fn best_cargoes(book: PriceBook, ship: Ship, from: Port) -> Text {
+pub fn best_cargoes(book: PriceBook, ship: Ship, berth: Berth, from: Port) -> Text {
   loading = date(ventures.loading_day(book, from))
   var lines: List<Text> = [
     "The clerk's best cargoes for the {ship.title} from {from.title}, loading on {loading}:",
@@ -65,6 +67,13 @@ pub fn best_cargoes(book: PriceBook, ship: Ship, from: Port) -> Text {
   }
 
   if best.is_empty() { lines.push("  None.") }
+
+  // Once she's away, the house no longer knows what she has aboard.
+  aboard = lots_in(berth.cargo)
+  if berth.away is none and aboard > 0 {
+    lines.push("She has {aboard.with_noun("lot")} aboard, but the clerk takes her to be empty.")
+  }
+
   lines.join("\n")
 }
 

@@ -65,7 +65,7 @@ fn Game.obey(edit self, command: Command) -> Text {
     :price_history(place) => letters.price_history(@price_book, place)
     :news => letters.rumors(@world.home_news(), @tally)
     :shipping(place) => letters.shipping_list(@world.home_news(), place)
-    :ventures(ship, from) => advice.best_cargoes(@price_book, ship, from)
+    :ventures(ship, from) => advice.best_cargoes(@price_book, ship, @house.berth(ship), from)
     :order(ship, instructions) => {
       @house.write(ship, instructions)
       @read_over(ship)

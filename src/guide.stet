@@ -56,7 +56,8 @@ pub fn help() -> Text {
     {clerk.days_to_fade} days old. He allows for your own lots moving the price, but he ignores other
     ships and counts on fair winds. His figures are only guesses, so he tells you
     which report he's going by. A venture's gain is after wages for that one
-    crossing, and leaves out getting there and coming home.
+    crossing, and leaves out getting there and coming home. When he picks a ship's
+    ventures, he takes her to be empty, whatever she has aboard.
 
     Crews are paid when they get home. Have every ship back by {date(bank.due_day)}, or the bank
     will charge {bank.daily_late_fee} crowns for each day that it's kept waiting.

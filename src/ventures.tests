@@ -1,6 +1,7 @@
 import ./advice
 import ./calendar { date }
 import ./game { Game, world_of }
+import ./house { Berth }
 import ./news { Report }
 
 test "the five best cargoes come with the reports that they rest on, even while she's away" {
@@ -96,13 +97,20 @@ fn book_with(prices: [(Port, Price)]) -> PriceBook {
 // Corvessa, Dunmarrow and Fennick are all three days from home, which costs the Wren 54 in wages.
 test "a cargo that doesn't pay more than its wages isn't listed" {
   expect paying_load(50, 65, 30) == Load { lots: 7, cost: 378, proceeds: 427 }
-  expect advice.best_cargoes(book_with([(:corvessa, 65)]), :wren, home).lines()[1..] == ["  None."]
+  expect advice.best_cargoes(book_with([(:corvessa, 65)]), :wren, Berth {}, home).lines()[1..]
+    == ["  None."]
 
   // Ilvane is four days away, so 72 crowns would just pay them.
   expect paying_load(50, 68, 30) == Load { lots: 8, cost: 436, proceeds: 508 }
   expect best(book_with([(:ilvane, 68)]), :wren, home).is_empty()
   expect best(book_with([(:corvessa, 66)]), :wren, home).map(it => (it.gain, it.daily_gain()))
     == List.filled(5, (2, 0))
+}
+
+test "her cargo is remarked on even when there's nothing to list" {
+  laden = Berth { cargo: [2, 0, 0, 0, 0, 3] }
+  expect advice.best_cargoes(book_with([]), :wren, laden, home).lines()[1..]
+    == ["  None.", "She has 5 lots aboard, but the clerk takes her to be empty."]
 }
 
 test "a tie goes to the port that's first in the alphabet, and then to the first good" {
