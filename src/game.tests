@@ -83,6 +83,15 @@ test "a ship can't be sent without instructions, with more than there is, or twi
   expect game.house.cash == 0
 }
 
+test "exactly 1 is 1 crown, in the prompt and in a refusal" {
+  (purse, left) = each((8998, "2 crowns"), (8999, "1 crown"), (9000, "0 crowns"))
+  var game = Game(1)
+  _ = game.play(["order wren sail fen", "send wren {purse}", "order petrel sail fen"])
+  expect game.prompt() == "-- Aldermouth, 1 Mar. Strongbox: {left}. --"
+  expect game.respond("{each("send", "estimate")} petrel 3")
+    == "The strongbox stands at only {left}."
+}
+
 test "unsold cargo stays aboard for the next voyage" {
   var game = Game(1)
   _ = game.play(["order wren buy 7 salt", "send wren 2000", "wait", "order wren sell salt"])
@@ -166,7 +175,7 @@ test "the printed accounts add up, and agree with the strongbox" (ship: Ship, vo
 
     wages = (game.world.today - sent_on) * [36, 26, 18][Int(ship)]
     cash += audit(game.respond("account {ship}"), purse, wages, edit hold) - purse - wages
-    expect game.prompt().contains("Strongbox: {cash.with_commas()} crowns")
+    expect game.prompt().contains("Strongbox: {cash.with_noun("crown")}.")
   }
 }
 
@@ -197,7 +206,7 @@ test "with all three ships out at once, each account is its own ship's, and they
       cash += audit(printed, purse, wages, edit holds[ship]) - purse - wages
     }
 
-    expect game.prompt().contains("Strongbox: {cash.with_commas()} crowns")
+    expect game.prompt().contains("Strongbox: {cash.with_noun("crown")}.")
   }
 }
 
