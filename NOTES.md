@@ -33,6 +33,7 @@
 - A choice of ports only picks the port, and makes no trade. A tie goes to the one named first. A port with no news is passed over, unless none has any.
 - Cargo that's unsold stays aboard for the next voyage. When the books close, it's sold at home for what it fetches. Any lots that are left once the price is down to 1 crown fetch nothing, and are listed as having found no buyer.
 - A number may have commas between its thousands, or one after it. With a comma anywhere else, it's refused.
+- Exactly 1 is "1 crown". Any other sum is in "crowns", even an overdraft of -1.
 - Wages run from the day that a ship is sent, and can overdraw the strongbox. A purse can't.
 - `wait` stops when a ship comes home from her voyage or the note falls due. With no number, it also stops at word of a new shortage.
 - A captain's worst day is the latest that he could be home if sent today: by any port of each choice, any number of each line's fallbacks in their order, and three days' weather on every crossing. Staying in a port is no crossing. Prices, limits, purse and cargo play no part.

@@ -42,7 +42,7 @@ pub fn Game.new(seed: Int) -> Game {
 }
 
 pub fn Game.prompt(self) -> Text {
-  "-- {atlas.home.title}, {date(@world.today)}. Strongbox: {@house.cash.with_commas()} crowns. --"
+  "-- {atlas.home.title}, {date(@world.today)}. Strongbox: {@house.cash.with_noun("crown")}. --"
 }
 
 pub fn Game.respond(edit self, line: Str) -> Text {

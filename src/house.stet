@@ -145,7 +145,7 @@ pub fn House.plan_voyage(self, ship: Ship, purse: Int) -> Voyage {
   }
 
   if purse > max(@cash, 0) {
-    fail Mistake { message: "The strongbox stands at only {@cash.with_commas()} crowns." }
+    fail Mistake { message: "The strongbox stands at only {@cash.with_noun("crown")}." }
   }
 
   Voyage(ship, berth.draft, purse, berth.cargo)
