@@ -79,7 +79,7 @@ If that has her home after 31 October, he counts the bank's fees too, as if she 
       After 2,400 in fees for 4 days late, it would lose 1,149.
 
 ## What's proved
-The proofs are about the game's figures. They stop short of the words that you type and the words that are printed, and they don't rule out a crash.
+The proofs are about the game's figures. They stop short of the words that you type and, but for the date in a late warning, the words that are printed, and they don't rule out a crash.
 
 **News**
 - No market report or captain's letter is anywhere sooner than a ship could have brought it. A ship that lands adds only the news that it sailed with.
@@ -97,6 +97,9 @@ The proofs are about the game's figures. They stop short of the words that you t
 - A choice of ports weighs the latest price that's known where he is from each of them, and no other. He goes to the best, and a tie goes to the one named first.
 - Each entry has the day and the port in which it was made. Its lots, crowns and prices are just what happened to that port's market.
 - The days that are counted for a captain's worst day are exactly those of the longest route that his instructions allow, with three days' weather on every crossing. The crossings in his account never come to more, even with that weather.
+
+**The late warning**
+- `send` never gives the first warning. If a ship could be sent, and her worst day is after 31 October, then the last command that changed the date, her instructions or whether she's at the quay ended with a warning that has that day in it. The rest of its words, and that it names the right ship, are only tested.
 
 **When a ship is due**
 - Her date counts from the end of her captain's latest letter of this voyage. It allows fair winds to the port that she sailed for, through the rest of her instructions, and home. It takes the first port of each choice, and no further fallback.
@@ -145,7 +148,7 @@ The proofs are about the game's figures. They stop short of the words that you t
 - That an estimate is refused in the same words as `send`, and ends with any warning.
 - That the closing figures list every lot that was aboard, sold or not.
 - That the warning is given just when his worst day is after 31 October, with that date, and that a ship that's sent with no warning is home in time.
-- That a wait ends with the right warnings, and that `send` never gives the first one.
+- That a wait's warnings name the right ships, in the order of `fleet`, and no others.
 - That `due` goes only by letters that have reached you, and that each letter ends with a sailing. The two games that are played side by side ask for it too.
 - That `due` isn't moved by what you write for her next voyage.
 - That `due` prints the right words and dates, and on the day of sending, the date that `send` printed. Its lines are compared each day with ones that are worked out by hand.

@@ -57,6 +57,19 @@ fn Game.obey(edit self, command: Command) -> Text {
     identical(self, old self)
   }
 
+  // A ship that might be late, if sent now, is as she was before this command and on the same day,
+  // or else this reply ends with her warning. So `send` never gives the first one.
+  claim every ship: Ship {
+    if @late_day(ship) is not none and not @stands_as_in(old self, ship) {
+      succeeds and match command {
+        :order(named, _) | :strike(named, _) | :again(named) =>
+          named == ship and result.ends_with(@late_warning(ship))
+        :wait(_) => result.ends_with(@late_reminders())
+        else => false
+      }
+    }
+  }
+
   // There's no verdict but the one on the true closing figures.
   claim never uses Reckoning.text except [Game.close_books]
 
@@ -94,10 +107,21 @@ fn Game.obey(edit self, command: Command) -> Text {
   }
 }
 
+spec fn Game.stands_as_in(self, earlier: Game, ship: Ship) -> Bool {
+  @world.today == earlier.world.today and @house.berth(ship) == earlier.house.berth(ship)
+}
+
 fn Game.read_over(self, ship: Ship) -> Text { books.draft(@house, ship) + @late_warning(ship) }
 
 // Her worst day, if she could be sent today and might then be home too late.
 fn Game.late_day(self, ship: Ship) -> Day? {
+  spec longest = orders.days_to_go(@house.berth(ship).draft, 0, 0, atlas.home)
+  claim if not @would_refuse(ship, 0) and @world.today + 1 + longest > 303 {
+    result is some(day) and day == @world.today + 1 + longest
+  } else {
+    result is none
+  }
+
   berth = @house.berth(ship)
   if berth.away is not none or berth.draft.is_empty() or @world.today >= bank.due_day {
     return none
@@ -109,12 +133,18 @@ fn Game.late_day(self, ship: Ship) -> Day? {
 
 // A line to end a reply about that ship with, if she might be late.
 fn Game.late_warning(self, ship: Ship) -> Text {
+  claim if @late_day(ship) is some(day) { result.contains(date(day)) }
+
   worst = @late_day(ship) else return ""
   "\nAt worst he could be home as late as {date(worst)}, after the note falls due."
 }
 
 // The lines to end a wait with, one for each ship that might now be late.
 fn Game.late_reminders(self) -> Text {
+  claim every ship: Ship {
+    if @late_day(ship) is some(day) { result.contains(date(day)) }
+  }
+
   var lines = ""
   for ship in Ship.all {
     worst = @late_day(ship) else continue
