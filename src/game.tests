@@ -612,7 +612,8 @@ fn Game.ask_clerk(self, place: atlas.Port) -> List<Text> {
 type Abroad = atlas.Port where it != atlas.home
 
 // Two games, in which one port has just been made to differ. The Wren is on her way to trade there,
-// the Petrel will choose by news of it, and the Marigold is making short trips.
+// the Petrel will choose by news of it, and the Marigold is making short trips. The Wren's next
+// instructions would make her late, so a wait that took her to be home would warn of them.
 fn two_games(seed: Int, source: Abroad, via: atlas.Port) -> (Game, Game) {
   var first = Game(seed)
   _ = first.play([
@@ -624,6 +625,8 @@ fn two_games(seed: Int, source: Abroad, via: atlas.Port) -> (Game, Game) {
     "send marigold 900",
     "wait 1",
   ])
+
+  _ = first.respond("order wren {"sail jor; sail lan; ".repeat(7)}")
 
   var second = copy first
   world.alter(edit second.world, source, seed + 1)

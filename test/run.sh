@@ -61,6 +61,7 @@ test "$(grep -c '^At worst he could be home as late as 27 Dec 3638,' out)" -eq 2
 test "$(grep -c 'Corvessa    Would sell' out)" -eq 50000
 test "$(grep -c 'Would buy no salt' out)" -eq 50001
 grep -q '^  After 10,800,054 in wages for 600,003 days, it would lose' out
+grep -q '^  After 359,855,400 in fees for 599,759 days late, it would lose' out
 
 # A ship's date is found from long instructions, before she sails and from her first letter. Her
 # first crossing takes 3 days, and so does the last, and the 99,999 between them take 4 each.
@@ -72,3 +73,13 @@ grep -q '^  After 10,800,054 in wages for 600,003 days, it would lose' out
 grep -q 'expect him on 23 Jan 2817\.' out
 grep -q '^The Wren should be home on 23 Jan 2817, in 400,003 days\. That' out
 grep -q '^The Wren should be home on 23 Jan 2817, in 400,002 days\. That' out
+
+# Each of 50,000 lines has its remark, and a wait finds the worst day of them all. The first crossing
+# takes 6 days at worst, and so does the last, and the 99,999 between them take 7 each.
+{
+  printf 'order wren '
+  yes 'sell salt else fen else cor;' | head -n 50000 | tr -d '\n'
+  printf '\nwait 1\n'
+} | "$PROGRAM" --seed 1 > out
+test "$(grep -c '^Line [0-9]* has no limit before an "else"' out)" -eq 50000
+grep -q '^If you send the Wren now, she could be home as late as 28 Dec 3638,' out
