@@ -1,7 +1,7 @@
 # Notes
 
 ## Open questions
-- Is it enough that `due` goes by the captain's latest letter? Its ticket counts from the last port that she sailed from, and moves the date "as soon as she has sailed on". That would tell me of a fallback, a choice or the weather in a far port before any ship had brought word, which breaks rule 1 and SPEC.md. So the date moves on the day that word of her sailing reaches the house, which for a sailing from home is the same day. All of the ticket's cases come out as written. To have it sooner, rule 1 would need an exception.
+None.
 
 ## Rules that must always hold
 1. Nobody, whether a rival, a captain or I, learns anything from another port before a ship has carried it here.
