@@ -145,6 +145,8 @@ pub fn planned_days(instructions: [Instruction], from: Port = home) -> Size {
   for line, instruction in instructions {
     invariant days + fair_days_to_go(instructions, line, here)
       == fair_days_to_go(instructions, 0, from)
+
+    // Each port that she calls at is a detour, so turning for home there is never quicker.
     invariant days + sailing_days(here, home) >= sailing_days(from, home)
 
     next = match instruction {
