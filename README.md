@@ -79,7 +79,7 @@ If that has her home after 31 October, he counts the bank's fees too, as if she 
       After 2,400 in fees for 4 days late, it would lose 1,149.
 
 ## What's proved
-The proofs are about the game's figures. They stop short of the words that you type and, but for the date in a late warning, the words that are printed, and they don't rule out a crash.
+The proofs are about the game's figures. Apart from the date in a late warning, they stop short of the words that you type and the words that are printed. They don't rule out a crash.
 
 **News**
 - No market report or captain's letter is anywhere sooner than a ship could have brought it. A ship that lands adds only the news that it sailed with.
@@ -99,7 +99,7 @@ The proofs are about the game's figures. They stop short of the words that you t
 - The days that are counted for a captain's worst day are exactly those of the longest route that his instructions allow, with three days' weather on every crossing. The crossings in his account never come to more, even with that weather.
 
 **The late warning**
-- `send` never gives the first warning. If a ship could be sent, and her worst day is after 31 October, then the last command that changed the date, her instructions or whether she's at the quay ended with a warning that has that day in it. The rest of its words, and that it names the right ship, are only tested.
+- `send` never gives the first warning. If a ship could be sent, and her worst day is after 31 October, then the last command that let a day pass, changed her instructions or brought her home ended with a warning that has that day in it. The rest of its words, and that it names the right ship, are only tested.
 
 **When a ship is due**
 - Her date counts from the end of her captain's latest letter of this voyage. It allows fair winds to the port that she sailed for, through the rest of her instructions, and home. It takes the first port of each choice, and no further fallback.
