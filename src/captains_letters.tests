@@ -2,14 +2,9 @@
 import ./atlas { Ship, home }
 import ./calendar { date }
 import ./game { Game, house_of, world_of }
+import ./helpers { play, typed }
 import ./orders { Instruction }
 import ./world
-
-fn play(edit played: Game, lines: [Str]) -> Text {
-  var answer = ""
-  for line in lines { answer = played.respond(line) }
-  answer
-}
 
 test "a captain who calls at home tells what he has done since he last sailed from there" {
   var played = Game(15)
@@ -65,7 +60,7 @@ test "a letter from home has all since he last sailed from there, and any other 
   set_time_limit(120s)
   var played = Game(seed), letters = List<List<Text>>()
   for outing in outings {
-    _ = played.respond("order {ship} {outing.map(it => it.text()).join("; ")}; sail home")
+    _ = played.respond("order {ship} {typed(outing)}; sail home")
   }
 
   _ = play(edit played, ["order {ship} buy 1 salt; sail dun", "send {ship} 3000"])

@@ -3,14 +3,9 @@ import ./account { Entry }
 import ./atlas { Port, Ship, home, sailing_days }
 import ./calendar { Day, date }
 import ./game { Game, house_of, world_of }
+import ./helpers { game_after, one_line, typed }
 import ./orders { Instruction }
 import ./world
-
-fn after(seed: Int, lines: [Str]) -> Game {
-  var played = Game(seed)
-  for line in lines { _ = played.respond(line) }
-  played
-}
 
 fn due_line(edit played: Game, ship: Ship) -> Text { played.respond("due").lines()[Int(ship)] }
 
@@ -27,7 +22,7 @@ test "each ship is at the quay, or is due on the day that she was expected when 
   var played = Game(15)
   expect played.respond("due") == all_at_the_quay
 
-  played = after(15, [
+  played = game_after(15, [
     "order wren {grain_voyage}",
     "send wren 3000",
     "order petrel buy 5 wool",
@@ -48,7 +43,7 @@ test "each ship is at the quay, or is due on the day that she was expected when 
 }
 
 test "a call at home is a port like any other, and the next voyage's instructions don't count" {
-  var played = after(15, [
+  var played = game_after(15, [
     "order wren sail fen; buy grain max 110; sail home; sail dun; sell grain; sail home; sail cor",
     "send wren 3000",
     "order wren sail jorrow",
@@ -60,7 +55,7 @@ test "a call at home is a port like any other, and the next voyage's instruction
 }
 
 test "a fallback or a choice that's made at home moves the date that day, later or earlier" {
-  var played = after(15, [
+  var played = game_after(15, [
     "order marigold buy wool max 100 else gullhallow max 150 else lantry; sail ilvane; sell wool",
     "send marigold 4000",
     "order petrel sail hes or cor to buy wine; buy 10 wine; sail fen or jor to sell wine; sell wine",
@@ -81,7 +76,7 @@ test "a fallback or a choice that's made at home moves the date that day, later 
 }
 
 test "a fallback in another port moves the date when his letter comes, and not before" {
-  var played = after(7, [
+  var played = game_after(7, [
     "order wren sail corvessa; buy 10 wine max 50 else lantry any; sail home; sell wine",
     "send wren 4000",
   ])
@@ -99,7 +94,8 @@ test "a fallback in another port moves the date when his letter comes, and not b
 }
 
 test "from the day that she's due until she comes, she should have been home" {
-  var played = after(34, ["order petrel sail fennick; buy 10 grain", "send petrel 2000", "wait 6"])
+  var played =
+    game_after(34, ["order petrel sail fennick; buy 10 grain", "send petrel 2000", "wait 6"])
   expect due_line(edit played, :petrel) == "The Petrel should be home on 8 Mar, in 1 day."
   for _ in 0..2 {
     _ = played.respond("wait 1")
@@ -111,7 +107,7 @@ test "from the day that she's due until she comes, she should have been home" {
 }
 
 test "a date after 31 October is remarked on" {
-  var played = after(15, [
+  var played = game_after(15, [
     "wait 237",
     "order wren sail fennick",
     "send wren 0",
@@ -140,7 +136,7 @@ test "the help tells of due, and what it goes by" {
 
 test "a ship that's overdue and late is remarked on too" {
   // She leaves Jorrow on 10 November, with crossings of 17 days and 8 to go.
-  var played = after(1, ["wait 243", "order wren sail jorrow; sail lantry", "send wren 0"])
+  var played = game_after(1, ["wait 243", "order wren sail jorrow; sail lantry", "send wren 0"])
   while not played.is_over and due_line(edit played, :wren).contains("should be") {
     _ = played.respond("wait 1")
   }
@@ -151,7 +147,7 @@ test "a ship that's overdue and late is remarked on too" {
 
 test "slow crossings and a fallback that no ship has told of leave the date alone" {
   // She's a day late at Corvessa on 10 March, falls back, and leaves Dunmarrow on the 16th.
-  var played = after(15, ["order wren {grain_voyage}", "send wren 3000", "wait 9"])
+  var played = game_after(15, ["order wren {grain_voyage}", "send wren 3000", "wait 9"])
   expect world.voyage_of(world_of(played), :wren)?.bound_for == :dunmarrow
   expect due_line(edit played, :wren) == "The Wren should be home on 12 Mar, in 2 days."
 }
@@ -204,7 +200,7 @@ test "every day, with three ships out and sent again, each date is the one worke
   while not played.is_over {
     for ship in Ship.all.filter(it => house_of(played).berth(it).away is none) {
       lines = left[Int(ship)].pop() else continue
-      _ = played.respond("order {ship} buy 2 salt; {lines.map(it => it.text()).join("; ")}")
+      _ = played.respond("order {ship} buy 2 salt; {typed(lines)}")
       sent = played.respond("send {ship} {house_of(played).cash.clamp(0, 1000)}")
       (_, some(expected)) = sent.cut_text("expect him on ") else continue
       expect due_line(edit played, ship).contains("should be home on {expected.cut('.').0}, in ")
@@ -223,8 +219,8 @@ test "with only the weather to change her plans, a date only slips, and she's ne
   calls: Calls,
 ) {
   set_time_limit(120s)
-  route = calls.map(port => "sail {port}").join("; ")
-  var played = after(seed, ["order wren {route}", "send wren 0"]), latest = 0
+  route = one_line(calls.map(port => "sail {port}"))
+  var played = game_after(seed, ["order wren {route}", "send wren 0"]), latest = 0
   while house_of(played).berth(:wren).away is not none {
     line = due_line(edit played, :wren)
     day = dates.find_where(it => line.contains(" on {it}")) else panic("{line} has no date")

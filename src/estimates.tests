@@ -1,14 +1,8 @@
 import ./advice
 import ./atlas { Ship }
 import ./game { Game, number }
+import ./helpers { game_after, play }
 import ./orders
-
-// The game with that seed, once those lines have been typed.
-fn game_after(seed: Int, lines: [Str]) -> Game {
-  var played = Game(seed)
-  for line in lines { _ = played.respond(line) }
-  played
-}
 
 test "an estimate shows that a full Marigold would lose money on grain" {
   var played = game_after(15, ["order marigold sail fennick; buy grain; sail corvessa; sell grain"])
@@ -125,7 +119,7 @@ test "an estimate is refused as a sailing would be, and begins with the cargo ab
   _ = played.respond("order wren buy 10 wool; sail fennick")
   expect played.respond("estimate wren 9001") == "The strongbox stands at only 9,000 crowns."
 
-  for line in ["send wren 2000", "order wren sail ilvane; sell wool"] { _ = played.respond(line) }
+  _ = play(edit played, ["send wren 2000", "order wren sail ilvane; sell wool"])
   expect played.respond("estimate wren 0") == "The Wren is already away."
 
   _ = played.respond("wait 10")
@@ -171,9 +165,7 @@ test "an estimate counts late fees, ends with the warning, and is refused once t
     At worst he could be home as late as 17 Nov, after the note falls due.
     """
 
-  for line in ["send wren 2000", "wait 30", "order petrel sail fennick"] {
-    _ = played.respond(line)
-  }
+  _ = play(edit played, ["send wren 2000", "wait 30", "order petrel sail fennick"])
 
   expect played.respond("estimate petrel 0")
     == "The note is due, and the bank will let no ship leave."

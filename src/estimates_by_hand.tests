@@ -4,6 +4,7 @@ import ./atlas { Good, Port, Ship, home, sailing_days }
 import ./calendar { Day, date, opening_day }
 import ./clerk { faded, guess, latest_of, usual_of }
 import ./game { Game, house_of, world_of }
+import ./helpers { typed }
 import ./news { Report }
 import ./orders { Choice, Fallback, Instruction, Side, Trade }
 import ./price_book { reports_heard }
@@ -196,7 +197,7 @@ test "a voyage that keeps coming back to its own prices is estimated as it would
     reports_heard(seed, opening_day),
     edit played,
     ship,
-    lines.map(it => it.instruction().text()).join("; "),
+    typed(lines.map(it => it.instruction())),
     purse,
   )
 }
@@ -216,7 +217,7 @@ test "any instructions are estimated as they would be by hand, with the cargo th
     heard.extend(world_of(played).home_news().reports.values())
   }
 
-  text = "{instructions.map(it => it.text()).join("; ")}; sell 2 salt"
+  text = "{typed(instructions)}; sell 2 salt"
   expect_as_by_hand(heard.keys(), edit played, ship, text, min(purse, house_of(played).cash))
 }
 
@@ -236,7 +237,7 @@ test "a voyage that may end after 31 October is estimated as it would be by hand
     reports_heard(seed, opening_day + days),
     edit played,
     ship,
-    lines.map(it => it.instruction().text()).join("; "),
+    typed(lines.map(it => it.instruction())),
     purse,
   )
 }

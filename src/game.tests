@@ -1,17 +1,11 @@
 import ./account { Account, Cargo }
+import ./helpers { one_line, play, typed }
 import ./orders
 import ./world
 
-// Types each line, and returns the answer to the last.
-fn Game.play(edit self, lines: [Str]) -> Text {
-  var answer = ""
-  for line in lines { answer = @respond(line) }
-  answer
-}
-
 test "instructions are added a line or several at a time, and can be struck out" {
   var game = Game(1)
-  expect game.play([
+  expect play(edit game, [
     "order wren buy wool",
     "ORDER W sail jor;sail bri ; sell wool",
     "strike wren 2",
@@ -30,7 +24,8 @@ test "instructions are added a line or several at a time, and can be struck out"
 
 test "a line with one bad instruction adds none" {
   var game = Game(1)
-  expect game.play(["order wren buy wool; sail atlantis", "order wren"]).starts_with("Nothing is")
+  expect play(edit game, ["order wren buy wool; sail atlantis", "order wren"])
+    .starts_with("Nothing is")
 }
 
 type Edit = add(Ship, List<orders.Instruction>) | strike(Ship, line: u8) | strike_all(Ship)
@@ -40,7 +35,7 @@ test "each captain sails with just what was typed for him, in order" (edits: Lis
   for change in edits {
     match change {
       :add(ship, instructions) => {
-        _ = game.respond("order {ship} {instructions.map(it => it.text()).join("; ")}")
+        _ = game.respond("order {ship} {typed(instructions)}")
         drafts[ship].extend(instructions)
       }
       :strike(ship, line) => {
@@ -64,9 +59,9 @@ test "each captain sails with just what was typed for him, in order" (edits: Lis
 test "a long line of instructions is carried out, written home and accounted for, in order" {
   var game = Game(1)
   goods = List.filled_by(100, index => Good.all[index % 6])
-  text = goods.map(good => "buy 1 {good}; sell {good}").join("; ")
-  letter = game.play(["order wren {text}; sail fen", "send wren 9000", "wait 1"])
-  for told in [letter, game.play(["wait 30", "account wren"])] {
+  text = one_line(goods.map(good => "buy 1 {good}; sell {good}"))
+  letter = play(edit game, ["order wren {text}; sail fen", "send wren 9000", "wait 1"])
+  for told in [letter, play(edit game, ["wait 30", "account wren"])] {
     trades = told.lines()
       .filter(line => line.contains("(price "))
       .map(line => line.words().list()[3..6].join(" "))
@@ -77,16 +72,16 @@ test "a long line of instructions is carried out, written home and accounted for
 test "a ship can't be sent without instructions, with more than there is, or twice" {
   var game = Game(1)
   expect game.respond("send wren 10").contains("won't sail without instructions")
-  expect game.play(["order wren sail fen", "send wren 9001"]).contains("only 9,000 crowns")
+  expect play(edit game, ["order wren sail fen", "send wren 9001"]).contains("only 9,000 crowns")
   expect game.respond("send wren 9000").contains("begins in the morning")
-  expect game.play(["order wren sail fen", "send wren 0"]) == "The Wren is already away."
+  expect play(edit game, ["order wren sail fen", "send wren 0"]) == "The Wren is already away."
   expect game.house.cash == 0
 }
 
 test "exactly 1 is 1 crown, in the prompt and in a refusal" {
   (purse, left) = each((8998, "2 crowns"), (8999, "1 crown"), (9000, "0 crowns"))
   var game = Game(1)
-  _ = game.play(["order wren sail fen", "send wren {purse}", "order petrel sail fen"])
+  _ = play(edit game, ["order wren sail fen", "send wren {purse}", "order petrel sail fen"])
   expect game.prompt() == "-- Aldermouth, 1 Mar. Strongbox: {left}. --"
   expect game.respond("{each("send", "estimate")} petrel 3")
     == "The strongbox stands at only {left}."
@@ -94,15 +89,15 @@ test "exactly 1 is 1 crown, in the prompt and in a refusal" {
 
 test "unsold cargo stays aboard for the next voyage" {
   var game = Game(1)
-  _ = game.play(["order wren buy 7 salt", "send wren 2000", "wait", "order wren sell salt"])
-  expect game.play(["send wren 0", "wait"]).contains("Sold 7 salt")
+  _ = play(edit game, ["order wren buy 7 salt", "send wren 2000", "wait", "order wren sell salt"])
+  expect play(edit game, ["send wren 0", "wait"]).contains("Sold 7 salt")
   expect game.house.berth(:wren).cargo == [0; 6]
 }
 
 test "ships that trade on the same day get the prices that the last one left" {
   var game = Game(1)
   for ship in Ship.all {
-    _ = game.play(["order {ship} buy 10 salt", "send {ship} 2000"])
+    _ = play(edit game, ["order {ship} buy 10 salt", "send {ship} 2000"])
   }
 
   _ = game.respond("wait")
@@ -168,8 +163,8 @@ test "the printed accounts add up, and agree with the strongbox" (ship: Ship, vo
   var game = Game(1), cash = 9000, hold = Map<Text, Int>()
   for (letter, wish) in voyages {
     purse = Int(wish).clamp(0, max(cash, 0))
-    text = letter.map(it => it.text()).join("; ")
-    _ = game.play(["order {ship} buy 5 salt; {text}; sell 2 salt", "send {ship} {purse}"])
+    text = typed(letter)
+    _ = play(edit game, ["order {ship} buy 5 salt; {text}; sell 2 salt", "send {ship} {purse}"])
     sent_on = game.world.today
     while game.house.berth(ship).away is not none { _ = game.respond("wait") }
 
@@ -188,7 +183,7 @@ test "with all three ships out at once, each account is its own ship's, and they
     sent_on = game.world.today
     purse = max(cash, 0) / 3
     for (ship, round) in rounds {
-      _ = game.play(["order {ship} {round}; buy 2 salt", "send {ship} {purse}"])
+      _ = play(edit game, ["order {ship} {round}; buy 2 salt", "send {ship} {purse}"])
     }
 
     var home_on = Map<Ship, Day>()
@@ -212,7 +207,7 @@ test "with all three ships out at once, each account is its own ship's, and they
 
 test "the voyage in the README is told just as it's shown there" {
   var game = Game(15)
-  expect game.play([
+  expect play(edit game, [
     "order wren sail fennick; buy grain max 110",
     "order wren sail corvessa; sell grain min 120 else dunmarrow min 100",
     "send wren 3000",
@@ -241,13 +236,17 @@ test "the last instructions can be copied out again" {
   expect game.respond("again wren") == "The Wren hasn't finished a voyage yet."
 
   written = game.respond("order wren buy 1 salt; sail fen")
-  expect game.play(["send wren 500", "order wren sail jor", "again wren"]) == written
-  expect game.play(["strike wren", "wait 99", "again wren"]) == written
+  expect play(edit game, ["send wren 500", "order wren sail jor", "again wren"]) == written
+  expect play(edit game, ["strike wren", "wait 99", "again wren"]) == written
 }
 
 test "a ship that's away is known only by letters that have had time to come" (seed: u16) {
   var game = Game(seed), heard_from = Set<atlas.Port>()
-  _ = game.play(["order wren sail jor; sail lan; sail hes; sail esk", "send wren 0", "wait 1"])
+  _ = play(edit game, [
+    "order wren sail jor; sail lan; sail hes; sail esk",
+    "send wren 0",
+    "wait 1",
+  ])
   while game.house.berth(:wren).away is not none {
     letter = copy game.world.home_news().letters[:wren]
     expect game.world.today >= letter.day + atlas.sailing_days(letter.place, atlas.home)
@@ -262,13 +261,13 @@ test "a ship that's away is known only by letters that have had time to come" (s
 
 test "a letter is told on the day that it comes, and the fleet shows none from an earlier voyage" {
   var game = Game(1)
-  _ = game.play(["order wren buy 2 salt; buy 1 wine; sail jor", "send wren 900"])
+  _ = play(edit game, ["order wren buy 2 salt; buy 1 wine; sail jor", "send wren 900"])
   expect game.respond("wait 1").contains("Captain Sable of the Wren writes:")
   expect not game.respond("wait 1").contains("Captain Sable")
 
   _ = game.respond("wait 99")
   expect game.respond("fleet").ends_with("is at the quay, with 2 salt, 1 wine.")
-  expect game.play(["again wren", "send wren 0", "fleet"])
+  expect play(edit game, ["again wren", "send wren 0", "fleet"])
     .ends_with("Captain Sable begins in the morning.")
 }
 
@@ -288,8 +287,9 @@ test "only a wait with no number stops at word of a new shortage" {
 
 test "a ship may be sent on 30 October, and is only warned of if she'll be late" {
   var game = Game(1)
-  expect game.play(["wait 243", "order wren buy 1 salt", "send wren 0"]).ends_with("on 31 Oct.")
-  expect game.play(["order petrel sail fen", "send petrel 0"]).ends_with("""
+  expect play(edit game, ["wait 243", "order wren buy 1 salt", "send wren 0"])
+    .ends_with("on 31 Oct.")
+  expect play(edit game, ["order petrel sail fen", "send petrel 0"]).ends_with("""
     on 6 Nov. That's after the note falls due.
     At worst he could be home as late as 12 Nov, after the note falls due.
     """)
@@ -297,14 +297,14 @@ test "a ship may be sent on 30 October, and is only warned of if she'll be late"
 
 test "wages can overdraw the strongbox, and the debt counts at the close" {
   var game = Game(1)
-  _ = game.play([
+  _ = play(edit game, [
     "order marigold sail kes; buy spice; sail jor; sail lan",
     "send marigold 9000",
     "wait 99",
   ])
   debt = game.house.cash
   expect debt < 0
-  expect game.play(["again marigold", "send marigold 1"])
+  expect play(edit game, ["again marigold", "send marigold 1"])
     .contains("stands at only {debt.with_commas()}")
   expect game.respond("wait 999")
     .lines()
@@ -323,10 +323,11 @@ test "a house that does nothing is bankrupt on the day that the note falls due" 
 
 test "the books stay open, at a price, until the last ship is home" {
   var game = Game(1)
-  _ = game.play(["wait 240", "order wren buy 5 salt; sail jor", "send wren 900", "wait 1"])
+  _ = play(edit game, ["wait 240", "order wren buy 5 salt; sail jor", "send wren 900", "wait 1"])
   expect game.respond("retire").contains("until every ship is home")
   expect game.respond("wait 99").contains("The note is due.") and game.world.today == bank.due_day
-  expect game.play(["order petrel sail fen", "send petrel 0"]).contains("will let no ship leave")
+  expect play(edit game, ["order petrel sail fen", "send petrel 0"])
+    .contains("will let no ship leave")
 
   ending = game.respond("wait 99")
   late = game.world.today - bank.due_day
@@ -356,7 +357,7 @@ fn Game.trade_steadily(edit self) -> Text {
   for (ship, round) in rounds {
     if @house.berth(ship).away is none and @world.today < 280 {
       purse = (@house.cash / 2).clamp(0, 9000)
-      _ = @play(["order {ship} {round}", "send {ship} {purse}"])
+      _ = play(edit self, ["order {ship} {round}", "send {ship} {purse}"])
     }
   }
 
@@ -373,7 +374,7 @@ test "a house that can pay may retire early, and its unsold cargo counts" {
   var game = Game(1)
   while game.house.cash < bank.note and not game.is_over { _ = game.trade_steadily() }
   while not game.house.is_fleet_home() { _ = game.respond("wait") }
-  _ = game.play(["order wren sell timber; sell grain; buy 3 salt", "send wren 500", "wait"])
+  _ = play(edit game, ["order wren sell timber; sell grain; buy 3 salt", "send wren 500", "wait"])
 
   ending = game.respond("retire")
   expect game.is_over and game.world.today < bank.due_day and ending.contains("You retire solvent")
@@ -506,7 +507,7 @@ fn has_place_and_date(line: Str) -> Bool {
 
 test "every price that's shown has its place and its date" (seed: u16) {
   var game = Game(seed), shown = ""
-  _ = game.play(["order petrel sail kes or hes to buy spice; buy spice", "send petrel 2000"])
+  _ = play(edit game, ["order petrel sail kes or hes to buy spice; buy spice", "send petrel 2000"])
   while game.world.today < 120 {
     shown.add("{game.trade_steadily()}\n")
     for command in ["prices", "news", "news fennick", "fleet"] {
@@ -535,7 +536,7 @@ test "looking at things, or a mistake, changes nothing" {
     expect not game.respond(line).is_empty()
   }
 
-  expect game.play(["wait 30", "prices"]) == untouched.play(["wait 30", "prices"])
+  expect play(edit game, ["wait 30", "prices"]) == play(edit untouched, ["wait 30", "prices"])
 }
 
 test "the help tells of the price book and the clerk, and how he guesses" {
@@ -568,7 +569,7 @@ test "asking the clerk changes nothing" {
 test "an estimate is refused just when a sailing would be, and in the same words" {
   var game = Game(1)
   _ = game.respond(each("wait 1", "wait 243"))
-  _ = game.play(["order petrel sail jor", "send petrel {each(0, 9000)}", "wait 1"])
+  _ = play(edit game, ["order petrel sail jor", "send petrel {each(0, 9000)}", "wait 1"])
   ship = each("wren", "petrel")
   _ = game.respond("order {ship} {each("", "sail fen")}")
 
@@ -616,7 +617,7 @@ type Abroad = atlas.Port where it != atlas.home
 // instructions would make her late, so a wait that took her to be home would warn of them.
 fn two_games(seed: Int, source: Abroad, via: atlas.Port) -> (Game, Game) {
   var first = Game(seed)
-  _ = first.play([
+  _ = play(edit first, [
     "order wren buy 9 wool; sail {source}; sell wool min 160 else {via} any; buy 5 salt; sail lan",
     "order petrel sail {via}; sail {source} or fen to buy grain; buy 9 grain max 120 else dun",
     "order marigold buy 5 salt; sail dun; sell salt",
@@ -645,7 +646,7 @@ test "the player is shown nothing of what happens in a port until a ship brings 
     expect first.look_around(source) == second.look_around(source)
     expect first.ask_clerk(source) == second.ask_clerk(source)
     resend = ["again marigold", "send marigold 900"]
-    expect first.play(resend[..]) == second.play(resend[..])
+    expect play(edit first, resend[..]) == play(edit second, resend[..])
 
     word.spread(first.world, second.world)
     if word.has_reached(atlas.home) { break }

@@ -2,6 +2,7 @@
 import ./atlas { Port, Ship, home, sailing_days }
 import ./calendar { Day, date }
 import ./game { Game, house_of, world_of }
+import ./helpers { game_after, play, typed }
 import ./limits { remark }
 import ./orders { Instruction }
 
@@ -57,8 +58,6 @@ test "forty choices in a row are answered, though their routes are too many to t
 }
 
 type Lines = List<Instruction> where 1 <= it.size <= 4
-
-fn typed(lines: [Instruction]) -> Text { lines.map(it => it.text()).join("; ") }
 
 // Every list of ports that the lines could take a captain through, from home and back.
 fn routes(lines: [Instruction]) -> List<List<Port>> {
@@ -149,8 +148,7 @@ test "a ship that's sent on the last day with no warning is home by 31 October" 
 }
 
 test "instructions that are copied out again are warned of too" {
-  var played = Game(15)
-  for line in ["order wren sail dun", "send wren 0", "wait 99"] { _ = played.respond(line) }
+  var played = game_after(15, ["order wren sail dun", "send wren 0", "wait 99"])
   expect played.respond("again wren").ends_with("Then come home.")
 
   _ = played.respond("wait {302 - world_of(played).today}")
@@ -158,8 +156,7 @@ test "instructions that are copied out again are warned of too" {
 }
 
 test "there's no warning with nothing written, or once no ship may be sent" {
-  var played = Game(15)
-  for line in ["wait 243", "order wren sail jor", "send wren 0"] { _ = played.respond(line) }
+  var played = game_after(15, ["wait 243", "order wren sail jor", "send wren 0"])
   expect played.respond("order petrel sail dun").ends_with(warning("12 Nov"))
   expect played.respond("strike petrel").ends_with(orders.forms)
 
@@ -168,8 +165,7 @@ test "there's no warning with nothing written, or once no ship may be sent" {
 }
 
 test "instructions that were written while she was away are warned of as she comes home" {
-  var played = Game(1)
-  for line in ["wait 230", "order wren sail fen", "send wren 0"] { _ = played.respond(line) }
+  var played = game_after(1, ["wait 230", "order wren sail fen", "send wren 0"])
   expect played.respond("order wren sail jorrow").ends_with("Then come home.")
   expect played.respond("wait 99")
     .ends_with("\nFresh prices from 8 ports.\n{reminder("Wren", "19 Nov")}")
@@ -177,16 +173,13 @@ test "instructions that were written while she was away are warned of as she com
 }
 
 test "each wait before 31 October warns of the ships at the quay that could now be late" {
-  var played = Game(15)
-  for line in ["wait 229", "order wren sail fen", "order petrel sail cor"] {
-    _ = played.respond(line)
-  }
+  var played = game_after(15, ["wait 229", "order wren sail fen", "order petrel sail cor"])
 
   expect played.respond("wait 2").ends_with("Fresh prices from Jorrow, Kestrand.")
   expect played.respond("wait 1")
     == "No fresh prices have come in.\n{reminder("Petrel", "1 Nov")}\n{reminder("Wren", "1 Nov")}"
 
-  for line in ["send petrel 0", "order petrel sail jorrow"] { _ = played.respond(line) }
+  _ = play(edit played, ["send petrel 0", "order petrel sail jorrow"])
   expect played.respond("wait 1").ends_with("Ilvane, Jorrow.\n{reminder("Wren", "2 Nov")}")
   expect played.respond("wait 99")
     .ends_with("8 ports.\n{reminder("Petrel", "20 Nov")}\n{reminder("Wren", "8 Nov")}")

@@ -1,6 +1,7 @@
 // Where a price limit holds, and the remark on a fallback that has none before it.
 import ./atlas { Ship }
 import ./game { Game, house_of }
+import ./helpers { one_line }
 import ./orders { Side }
 
 pub fn remark(line: Int) -> Text {
@@ -50,7 +51,7 @@ type Terms = nothing | any_price | limit
 type Fallbacks = List<Terms> where it.size <= 3
 data Line { side: Side, terms: Terms, fallbacks: Fallbacks }
 
-table typed(side: Side, terms: Terms) -> Str {
+table written_as(side: Side, terms: Terms) -> Str {
   _     | :nothing   => ""
   _     | :any_price => "any"
   :buy  | :limit     => "max 1"
@@ -58,8 +59,8 @@ table typed(side: Side, terms: Terms) -> Str {
 }
 
 fn Line.text(self) -> Text {
-  "{@side} 1 salt {typed(@side, @terms)}"
-    + @fallbacks.map(terms => " else dun {typed(@side, terms)}").join("")
+  "{@side} 1 salt {written_as(@side, @terms)}"
+    + @fallbacks.map(terms => " else dun {written_as(@side, terms)}").join("")
 }
 
 test "a line is remarked on just if no price could send him through all of its fallbacks" (
@@ -67,7 +68,7 @@ test "a line is remarked on just if no price could send him through all of its f
   lines: [Line; 4],
 ) {
   var played = Game(1)
-  written = "buy 4 salt; {lines.map(it => it.text()).join("; ")}"
+  written = "buy 4 salt; {one_line(lines.map(it => it.text()))}"
   listed = played.respond("order {ship} {written}")
   _ = played.respond("send {ship} 9000")
   expect played.respond("again {ship}") == listed

@@ -1,4 +1,6 @@
-fn reworded(text: Str) -> Text { parse_all(text).map(it => it.text()).join("; ") }
+import ./helpers { typed }
+
+fn reworded(text: Str) -> Text { typed(parse_all(text)) }
 
 test reworded {
   "sail to fen"                    => "sail Fennick"

@@ -1,6 +1,7 @@
 import ./advice
 import ./calendar { date }
 import ./game { Game, world_of }
+import ./helpers { game_after, one_line, play }
 import ./house { Berth }
 import ./news { Report }
 
@@ -21,7 +22,7 @@ test "the five best cargoes come with the reports that they rest on, even while 
     """
 
   expect played.respond("ventures wren") == listed
-  for line in ["order wren buy 16 wool; sail ilvane", "send wren 3000"] { _ = played.respond(line) }
+  _ = play(edit played, ["order wren buy 16 wool; sail ilvane", "send wren 3000"])
   expect played.respond("ventures wren") == listed
 }
 
@@ -56,16 +57,13 @@ test "she takes no more than her hold" {
 }
 
 test "the clerk says that he takes her to be empty, if she's at the quay with cargo" {
-  var played = Game(15)
-  for line in [
+  var played = game_after(15, [
     "order wren sail fen; buy grain",
     "send wren 3000",
     "order petrel buy 1 wool",
     "send petrel 500",
     "wait 1",
-  ] {
-    _ = played.respond(line)
-  }
+  ])
 
   expect played.respond("ventures petrel fennick")
     .ends_with(" on 14 Feb.\nShe has 1 lot aboard, but the clerk takes her to be empty.")
@@ -74,7 +72,7 @@ test "the clerk says that he takes her to be empty, if she's at the quay with ca
   at_the_quay = played.respond("ventures wren")
   expect at_the_quay.lines()[1].starts_with("  23 wool for Brinewick")
 
-  for line in ["order wren sail cor", "send wren 0"] { _ = played.respond(line) }
+  _ = play(edit played, ["order wren sail cor", "send wren 0"])
   expect at_the_quay
     == played.respond("ventures wren")
       + "\nShe has 30 lots aboard, but the clerk takes her to be empty."
@@ -178,11 +176,8 @@ test "whatever the fleet shows aboard a ship at the quay, the clerk owns to leav
   from: Port,
   purchases: Purchases,
 ) {
-  var played = Game(1)
-  written = purchases.map(((good, lots)) => "buy {lots} {good}").join("; ")
-  for line in ["order {ship} sail home; {written}", "send {ship} 9000", "wait 1"] {
-    _ = played.respond(line)
-  }
+  written = one_line(purchases.map(((good, lots)) => "buy {lots} {good}"))
+  var played = game_after(1, ["order {ship} sail home; {written}", "send {ship} 9000", "wait 1"])
 
   lading = played.respond("fleet").cut_text("at the quay, with ").1?.cut('.').0 else ""
   aboard = lading.words().filter_map(word => word.to_int()).sum()
@@ -191,7 +186,7 @@ test "whatever the fleet shows aboard a ship at the quay, the clerk owns to leav
   at_the_quay = played.respond("ventures {ship} {from}")
 
   // Once she's sent, the house can't know what she has. His figures are the same.
-  for line in ["again {ship}", "send {ship} 0"] { _ = played.respond(line) }
+  _ = play(edit played, ["again {ship}", "send {ship} 0"])
   away = played.respond("ventures {ship} {from}")
   expect not away.contains("aboard")
   expect at_the_quay
@@ -204,10 +199,7 @@ test "whatever the fleet shows aboard a ship at the quay, the clerk owns to leav
 }
 
 test "the clerk still lists cargoes once no ship may leave" {
-  var played = Game(15)
-  for line in ["wait 243", "order wren sail jor", "send wren 0", "wait 1"] {
-    _ = played.respond(line)
-  }
+  var played = game_after(15, ["wait 243", "order wren sail jor", "send wren 0", "wait 1"])
 
   expect played.respond("ventures petrel")
     == by_hand(price_book.reports_heard(15, 303), 303, :petrel, home)
