@@ -3,7 +3,8 @@
 import ./account { Entry }
 import ./atlas { Good, Port, Ship, home, sailing_days }
 import ./calendar { Day }
-import ./game { Game, house_of, number, world_of }
+import ./game { Game, house_of, world_of }
+import ./helpers { is_month, number, read_day, read_good, read_port }
 import ./market { Prices }
 import ./world { World }
 
@@ -25,26 +26,6 @@ fn Chronicle.note_tomorrows_calls(edit self, sea: World) {
     if world.landing_tomorrow(sea, ship) is some(place) { @calls.add((ship, place, sea.today + 1)) }
   }
 }
-
-const month_starts = Map.of_pairs([
-  ("Jan", 0),
-  ("Feb", 31),
-  ("Mar", 59),
-  ("Apr", 90),
-  ("May", 120),
-  ("Jun", 151),
-  ("Jul", 181),
-])
-
-fn read_day(day: Str, month: Str) -> Day {
-  Day(month_starts[month.trim_chars(".")] + number(day) - 1)
-}
-
-fn read_port(title: Str) -> Port {
-  Port.from_name(title.lower_ascii()) else panic("{title} isn't a port")
-}
-
-fn read_good(name: Str) -> Good { Good.from_name(name) else panic("{name} isn't a good") }
 
 fn Chronicle.check_row(self, words: [Str], today: Day) {
   place = read_port(words[0])
@@ -124,10 +105,10 @@ fn Chronicle.check_screen(self, screen: Str, today: Day) {
     if not has_digit(line) { continue }
 
     match words {
-      [_, month, _, _, ..] if month_starts.has(month) => {
+      [_, month, _, _, ..] if is_month(month) => {
         @check_log_line(words, writer else panic("whose line is this?"), today)
       }
-      [_, _, _, month, _, _, _, _, _, _, _] if month_starts.has(month) => @check_row(words, today)
+      [_, _, _, month, _, _, _, _, _, _, _] if is_month(month) => @check_row(words, today)
       ["FAMINE:" | "SHORTAGE:" | "Glut:", ..] => @check_quote(words[1..], home, today)
       ["The", "shortage", ..] => @check_quote(words.last_items(7), home, today)
       ["==", day, month, ..] => expect read_day(day, month) == today

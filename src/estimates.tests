@@ -1,7 +1,7 @@
 import ./advice
 import ./atlas { Ship }
-import ./game { Game, number }
-import ./helpers { game_after, play }
+import ./game { Game }
+import ./helpers { game_after, number, play }
 import ./orders
 
 test "an estimate shows that a full Marigold would lose money on grain" {

@@ -4,7 +4,7 @@ import ./atlas { Good, Port, Ship, home, sailing_days }
 import ./calendar { Day, date, opening_day }
 import ./clerk { faded, guess, latest_of, usual_of }
 import ./game { Game, house_of, world_of }
-import ./helpers { typed }
+import ./helpers { typed, unpadded }
 import ./news { Report }
 import ./orders { Choice, Fallback, Instruction, Side, Trade }
 import ./price_book { reports_heard }
@@ -150,14 +150,12 @@ fn by_hand(heard: [Report], played: Game, ship: Ship, purse: Int) -> List<Text> 
   sheet.lines
 }
 
-fn unpadded(lines: [Str]) -> List<Text> { lines.map(line => line.words().list().join(" ")) }
-
 // The warning has its own tests.
 fn expect_as_by_hand(heard: [Report], edit played: Game, ship: Ship, text: Str, purse: Int) {
   _ = played.respond("order {ship} {text}")
   printed = played.respond("estimate {ship} {purse}").cut_text("\nAt worst").0
-  expect unpadded(printed.lines())
-    == unpadded(by_hand(heard, played, ship, purse).join("\n").lines())
+  expect printed.lines().map(unpadded)
+    == by_hand(heard, played, ship, purse).join("\n").lines().map(unpadded)
 }
 
 // With few ports and goods, a voyage often comes back to a price that it has moved.

@@ -1,5 +1,5 @@
 import ./account { Account, Cargo }
-import ./helpers { one_line, play, typed }
+import ./helpers { number, one_line, play, typed, unpadded }
 import ./orders
 import ./world
 
@@ -114,10 +114,6 @@ test "ships that trade on the same day get the prices that the last one left" {
 // These let other modules' tests look behind the screen.
 pub fn world_of(game: Game) -> read World { game.world }
 pub fn house_of(game: Game) -> read House { game.house }
-
-pub fn number(word: Str) -> Int {
-  word.replace(",", "").to_int() else panic("{word} isn't a number")
-}
 
 // Checks a printed account as a clerk would, from its words alone. `hold` is what the ship was
 // last known to carry. Returns the crowns that the captain handed over.
@@ -441,11 +437,7 @@ test "every ship's unsold cargo counts toward the note, to the last crown" {
   game.receive_windfall(:petrel, 0, [0, 37, 0, 0, 0, 3])
   game.receive_windfall(:wren, 0, [0, 23, 0, 0, 0, 7])
 
-  lines = game.respond("wait")
-    .lines()
-    .map(line => line.words().list().join(" "))
-    .last_items(8)
-    .map(it => copy it)
+  lines = game.respond("wait").lines().map(unpadded).last_items(8).map(it => copy it)
   expect lines[..7] == [
     "The books are closed on 31 Oct.",
     "In the strongbox {cash.with_commas()}",

@@ -1,5 +1,9 @@
 // What the tests of several topics share. A slow model stays with its own topic.
+import ./atlas { Good, Port }
+import ./calendar { Day }
 import ./game { Game }
+import ./market { Market }
+import ./news { Clearance, News }
 import ./orders { Instruction }
 
 // Types each line, and returns the answer to the last.
@@ -20,3 +24,53 @@ pub fn game_after(seed: Int, lines: [Str]) -> Game {
 pub fn one_line(instructions: [Text]) -> Text { instructions.join("; ") }
 
 pub fn typed(instructions: [Instruction]) -> Text { one_line(instructions.map(it => it.text())) }
+
+// Brings a market's report, as of that day, straight to the port whose news this is. The days pass
+// there until it lands.
+pub fn deliver(edit news: News, market: Market, day: Day = 0, cleared: [Clearance] = []) {
+  var source = News(market.place)
+  while source.day < day { source.pass_day() }
+  source.post_report(market, cleared)
+
+  passage = source.send(news.place, 0)
+  while news.day < passage.due { news.pass_day() }
+  news.receive(passage)
+}
+
+// These read the screen back. They share no code with what prints it, or with what reads commands.
+
+pub fn unpadded(line: Str) -> Text { line.words().list().join(" ") }
+
+pub fn number(word: Str) -> Int {
+  word.replace(",", "").to_int() else panic("{word} isn't a number")
+}
+
+pub fn read_port(title: Str) -> Port {
+  Port.from_name(title.lower_ascii()) else panic("{title} isn't a port")
+}
+
+pub fn read_good(name: Str) -> Good { Good.from_name(name) else panic("{name} isn't a good") }
+
+// The first and last days of each month, as far as the note.
+const months: Map<Text, (Int, Int)> = Map.of_pairs([
+  ("Jan", (0, 30)),
+  ("Feb", (31, 58)),
+  ("Mar", (59, 89)),
+  ("Apr", (90, 119)),
+  ("May", (120, 150)),
+  ("Jun", (151, 180)),
+  ("Jul", (181, 211)),
+  ("Aug", (212, 242)),
+  ("Sep", (243, 272)),
+  ("Oct", (273, 303)),
+])
+
+pub fn is_month(word: Str) -> Bool { months.has(word) }
+
+// The date may end a sentence.
+pub fn read_day(day_of_month: Str, month: Str) -> Day {
+  (first, last) = months[month.trim_suffix(".")]
+  day = first + number(day_of_month) - 1
+  expect first <= day <= last and day_of_month == "{day - first + 1}"
+  Day(day)
+}

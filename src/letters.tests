@@ -1,16 +1,6 @@
+import ./helpers { deliver, unpadded }
 import ./market { Market }
 import ./news { Clearance }
-
-// Brings a market's report, as of that day, straight to the counting house.
-fn deliver(edit news: News, market: Market, day: Size, cleared: [Clearance] = []) {
-  var source = News(market.place)
-  while source.day < day { source.pass_day() }
-  source.post_report(market, cleared)
-
-  passage = source.send(news.place, 0)
-  while news.day < passage.due { news.pass_day() }
-  news.receive(passage)
-}
 
 fn famine() -> Market {
   var market = Market(:kestrand)
@@ -25,7 +15,7 @@ fn grain_for(to: Port, day: Size) -> Clearance {
 test "a row of prices has its place and its date" {
   var news = News(:aldermouth)
   deliver(edit news, famine(), 10)
-  rows = price_table(news).lines().map(line => line.words().list().join(" "))
+  rows = price_table(news).lines().map(unpadded)
   expect rows[0] == "Port Sail Dated Age grain salt timber wool wine spice"
   expect rows[11] == "Kestrand 6 11 Jan 6 330! 135 130 160 210 143"
   expect rows[12] == "Lantry 8 no word"

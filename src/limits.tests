@@ -1,7 +1,7 @@
 // Where a price limit holds, and the remark on a fallback that has none before it.
 import ./atlas { Ship }
 import ./game { Game, house_of }
-import ./helpers { one_line }
+import ./helpers { one_line, unpadded }
 import ./orders { Side }
 
 pub fn remark(line: Int) -> Text {
@@ -93,7 +93,7 @@ test "a limit holds only from where it's written and within its line, and the he
   _ = played.respond("send wren 3000")
   expect played.respond("wait 99").contains("(price 100 to 83).")
 
-  help = played.respond("help").words().list().join(" ")
+  help = unpadded(played.respond("help"))
   expect help.contains(
     "A limit only holds from where it's written, and within that one buy or sell."
   )

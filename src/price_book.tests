@@ -1,24 +1,19 @@
-import ./game { Game, number, world_of }
+import ./game { Game, world_of }
+import ./helpers { deliver, number }
 import ./market { Market }
 import ./world { World }
 
-// The house's news on the day that a report comes straight from that port, with every good at the
-// same price.
-fn word_from(place: Port, day: Day, price: Price) -> News {
-  var source = News(place), news = News(home)
-  while source.day < day { source.pass_day() }
-  source.post_report(Market.with_prices(place, [price; 6]), [])
-
-  passage = source.send(home, 0)
-  while news.day < passage.due { news.pass_day() }
-  news.receive(passage)
-  news
+// Enters a report of that day, in which every good has the same price.
+fn enter_report(edit book: PriceBook, place: Port, day: Day, price: Price) {
+  var news = News(home)
+  deliver(edit news, Market.with_prices(place, [price; 6]), day)
+  book.update(news)
 }
 
 // A book with one report from each of those ports. It's kept up until `today`, if that's later.
 pub fn book_of(prices: [(Port, Price)], today: Day = 0) -> PriceBook {
   var book = PriceBook()
-  for (place, price) in prices { book.update(word_from(place, book.today, price)) }
+  for (place, price) in prices { enter_report(edit book, place, book.today, price) }
 
   var news = News(home)
   while news.day < max(today, book.today) { news.pass_day() }
@@ -28,7 +23,7 @@ pub fn book_of(prices: [(Port, Price)], today: Day = 0) -> PriceBook {
 
 fn usual_of(prices: [Price]) -> Price {
   var book = PriceBook()
-  for day, price in prices { book.update(word_from(:fennick, day, price)) }
+  for day, price in prices { enter_report(edit book, :fennick, day, price) }
   book.usual(:fennick, :salt)
 }
 

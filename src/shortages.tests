@@ -1,7 +1,7 @@
 // The count of cargoes that are known to have sailed for a shortage, as the player sees it.
 import ./atlas { Port, sailing_days }
-import ./calendar { date }
-import ./game { Game, number }
+import ./game { Game }
+import ./helpers { number, read_day, read_port }
 
 test "a cargo is still counted once it has dropped off its shipping list" {
   var played = Game(2)
@@ -40,14 +40,6 @@ test "a cargo is counted though nobody looked, and in the headlines too" {
   ]
 }
 
-const days_by_date = Map.of_pairs(List.filled_by(365, day => (date(day), day)))
-
-fn read_day(day: Str, month: Str) -> Int { days_by_date["{day} {month.first_bytes(3)}"] }
-
-fn read_port(title: Str) -> Port {
-  Port.from_name(title.trim_suffix(",").lower_ascii()) else panic("{title} isn't a port")
-}
-
 // A shortage, as it's told on the screen.
 data Told { good: Text, place: Port, day: Int, ships: Int = 0, lots: Int = 0 }
 
@@ -82,9 +74,9 @@ fn copy_out_lists(edit played: Game, edit copied: Set<Listed>) {
       ship = words[2..words.size - 5].join(" ")
       copied.add(Listed {
         from,
-        day: read_day(day, month),
+        day: read_day(day, month.trim_suffix(":")),
         ship,
-        to: read_port(to),
+        to: read_port(to.trim_suffix(",")),
         lots: number(lots),
         good,
       })

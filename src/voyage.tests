@@ -1,3 +1,5 @@
+import ./helpers { deliver }
+
 const empty: Cargo = [0; 6]
 const thirty_grain: Cargo = [30, 0, 0, 0, 0, 0]
 
@@ -79,26 +81,18 @@ fn destination(instruction: Str, news: News) -> Port? {
   voyage.call_at(edit market, news)
 }
 
-fn News.hear_from(edit self, market: Market) {
-  var source = News(market.place)
-  source.post_report(market, [])
-  passage = source.send(@place, 0)
-  while @day < passage.due { @pass_day() }
-  @receive(passage)
-}
-
 test "a captain chooses by the news that has reached him" {
   var news = News(home), famine = Market(:jorrow)
   famine.run_short(:grain, 30)
   choice = "sail fen or cor or dun or jor to sell grain"
   expect destination(choice, news) == :fennick
 
-  for place in [Port.dunmarrow, :corvessa, :fennick] { news.hear_from(Market(place)) }
+  for place in [Port.dunmarrow, :corvessa, :fennick] { deliver(edit news, Market(place)) }
   expect destination(choice, news) == :corvessa
   expect destination("sail cor or fen to buy grain", news) == :fennick
   expect destination("sail fen or home to sell grain", news) is none
 
-  news.hear_from(famine)
+  deliver(edit news, famine)
   expect destination(choice, news) == :jorrow
 }
 
