@@ -1,8 +1,9 @@
 // What the captains write home, as the player reads it.
-import ./atlas { Ship, home }
+import ./atlas { Port, Ship, home, sailing_days }
 import ./calendar { date }
 import ./game { Game, house_of, world_of }
-import ./helpers { play, typed }
+import ./helpers { game_after, play, typed }
+import ./logbook
 import ./orders { Instruction }
 import ./world
 
@@ -127,4 +128,34 @@ test "two captains' letters come by the same packet, and the fleet shows the Pet
        5 Mar  Dunmarrow   Sailed for Jorrow.
     """)
   expect played.respond("fleet").contains("Then come home.\n{from_dunmarrow}\n\nThe Wren")
+}
+
+test "a ship that's away is known only by letters that have had time to come" (seed: u16) {
+  var played = Game(seed), heard_from = Set<Port>()
+  _ = play(edit played, [
+    "order wren sail jor; sail lan; sail hes; sail esk",
+    "send wren 0",
+    "wait 1",
+  ])
+  while house_of(played).berth(:wren).away is not none {
+    letter = copy world_of(played).home_news().letters[:wren]
+    expect world_of(played).today >= letter.day + sailing_days(letter.place, home)
+    expect played.respond("fleet").ends_with(logbook.letter(:wren, letter))
+    heard_from.add(letter.place)
+    _ = played.respond("wait 1")
+  }
+
+  // Any one letter may be overtaken by a later one.
+  expect heard_from.any(place => place != home)
+}
+
+test "a letter is told on the day that it comes, and the fleet shows none from an earlier voyage" {
+  var played = game_after(1, ["order wren buy 2 salt; buy 1 wine; sail jor", "send wren 900"])
+  expect played.respond("wait 1").contains("Captain Sable of the Wren writes:")
+  expect not played.respond("wait 1").contains("Captain Sable")
+
+  _ = played.respond("wait 99")
+  expect played.respond("fleet").ends_with("is at the quay, with 2 salt, 1 wine.")
+  expect play(edit played, ["again wren", "send wren 0", "fleet"])
+    .ends_with("Captain Sable begins in the morning.")
 }

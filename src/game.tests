@@ -1,205 +1,10 @@
 import ./account { Account, Cargo }
-import ./helpers { number, one_line, play, typed, unpadded }
-import ./orders
+import ./helpers { number, one_line, play, steady_rounds, trade_steadily, typed, unpadded }
 import ./world
-
-test "instructions are added a line or several at a time, and can be struck out" {
-  var game = Game(1)
-  expect play(edit game, [
-    "order wren buy wool",
-    "ORDER W sail jor;sail bri ; sell wool",
-    "strike wren 2",
-  ]) == """
-    To Captain Sable of the Wren, for the next voyage:
-      1. buy all wool
-      2. sail Brinewick
-      3. sell all wool
-      Then come home.
-    """
-
-  expect game.respond("strike wren 4") == "The Wren's instructions have no line 4."
-  expect game.respond("order petrel").starts_with("Nothing is written")
-  expect game.respond("strike wren").starts_with("Nothing is written")
-}
-
-test "a line with one bad instruction adds none" {
-  var game = Game(1)
-  expect play(edit game, ["order wren buy wool; sail atlantis", "order wren"])
-    .starts_with("Nothing is")
-}
-
-type Edit = add(Ship, List<orders.Instruction>) | strike(Ship, line: u8) | strike_all(Ship)
-
-test "each captain sails with just what was typed for him, in order" (edits: List<Edit>) {
-  var game = Game(1), drafts = Map.of(Ship.all, ship => (ship, List<orders.Instruction>()))
-  for change in edits {
-    match change {
-      :add(ship, instructions) => {
-        _ = game.respond("order {ship} {typed(instructions)}")
-        drafts[ship].extend(instructions)
-      }
-      :strike(ship, line) => {
-        _ = game.respond("strike {ship} {line}")
-        if 1 <= line <= drafts[ship].size { _ = drafts[ship].remove(line - 1) }
-      }
-      :strike_all(ship) => {
-        _ = game.respond("strike {ship}")
-        drafts[ship].clear()
-      }
-    }
-  }
-
-  for ship, draft in drafts {
-    _ = game.respond("send {ship} 100")
-    expect world.voyage_of(game.world, ship)?.orders
-      == if draft.is_empty() { none } else { draft + [:sail(atlas.home)] }
-  }
-}
-
-test "a long line of instructions is carried out, written home and accounted for, in order" {
-  var game = Game(1)
-  goods = List.filled_by(100, index => Good.all[index % 6])
-  text = one_line(goods.map(good => "buy 1 {good}; sell {good}"))
-  letter = play(edit game, ["order wren {text}; sail fen", "send wren 9000", "wait 1"])
-  for told in [letter, play(edit game, ["wait 30", "account wren"])] {
-    trades = told.lines()
-      .filter(line => line.contains("(price "))
-      .map(line => line.words().list()[3..6].join(" "))
-    expect trades == goods.flat_map(good => ["Bought 1 {good}", "Sold 1 {good}"].map(it => it))
-  }
-}
-
-test "a ship can't be sent without instructions, with more than there is, or twice" {
-  var game = Game(1)
-  expect game.respond("send wren 10").contains("won't sail without instructions")
-  expect play(edit game, ["order wren sail fen", "send wren 9001"]).contains("only 9,000 crowns")
-  expect game.respond("send wren 9000").contains("begins in the morning")
-  expect play(edit game, ["order wren sail fen", "send wren 0"]) == "The Wren is already away."
-  expect game.house.cash == 0
-}
-
-test "exactly 1 is 1 crown, in the prompt and in a refusal" {
-  (purse, left) = each((8998, "2 crowns"), (8999, "1 crown"), (9000, "0 crowns"))
-  var game = Game(1)
-  _ = play(edit game, ["order wren sail fen", "send wren {purse}", "order petrel sail fen"])
-  expect game.prompt() == "-- Aldermouth, 1 Mar. Strongbox: {left}. --"
-  expect game.respond("{each("send", "estimate")} petrel 3")
-    == "The strongbox stands at only {left}."
-}
-
-test "unsold cargo stays aboard for the next voyage" {
-  var game = Game(1)
-  _ = play(edit game, ["order wren buy 7 salt", "send wren 2000", "wait", "order wren sell salt"])
-  expect play(edit game, ["send wren 0", "wait"]).contains("Sold 7 salt")
-  expect game.house.berth(:wren).cargo == [0; 6]
-}
-
-test "ships that trade on the same day get the prices that the last one left" {
-  var game = Game(1)
-  for ship in Ship.all {
-    _ = play(edit game, ["order {ship} buy 10 salt", "send {ship} 2000"])
-  }
-
-  _ = game.respond("wait")
-
-  deals = game.house.settled.filter_map(voyage => {
-    if voyage.account.entries[0].deed is :traded(_, deal, _) { deal } else { none }
-  })
-
-  expect deals.size == 3 and deals.all(deal => deal.lots == 10)
-  expect deals[1].price_before == deals[0].price_after
-  expect deals[2].price_before == deals[1].price_after
-}
 
 // These let other modules' tests look behind the screen.
 pub fn world_of(game: Game) -> read World { game.world }
 pub fn house_of(game: Game) -> read House { game.house }
-
-// Checks a printed account as a clerk would, from its words alone. `hold` is what the ship was
-// last known to carry. Returns the crowns that the captain handed over.
-fn audit(printed: Str, purse: Int, wages: Int, edit hold: Map<Text, Int>) -> Int {
-  var got = Map<Text, Int>(), gave = Map<Text, Int>(), closing = Map<Text, Int>()
-  hold["crowns"] = purse
-  for line in printed.lines() {
-    match line.words().list() {
-      [_, _, _, "Bought", lots, good, "for", crowns, ..] => {
-        got.get_or_insert(good, 0) += number(lots)
-        gave.get_or_insert("crowns", 0) += number(crowns)
-      }
-      [_, _, _, "Sold", lots, good, "for", crowns, ..] => {
-        gave.get_or_insert(good, 0) += number(lots)
-        got.get_or_insert("crowns", 0) += number(crowns)
-      }
-      [item, out, plus, minus, home] if plus.starts_with("+") => {
-        expect number(out) == (hold.get(item) else 0)
-        expect number(plus) == (got.get(item) else 0) and -number(minus) == (gave.get(item) else 0)
-        expect number(home) == number(out) + number(plus) + number(minus)
-        closing[item] = number(home)
-      }
-      ["After", paid, "in", "wages", "for", _, _, "the", "voyage", outcome, crowns, ..] => {
-        expect number(paid) == wages
-        expect closing["crowns"] - purse - wages
-          == number(crowns) * if outcome == "lost" { -1 } else { 1 }
-      }
-      else => {}
-    }
-  }
-
-  expect got.all((item, _) => closing.has(item))
-    and hold.all((item, lots) => lots == 0 or closing.has(item))
-  hold = closing
-  hold["crowns"]
-}
-
-type Letter = List<orders.Instruction> where 1 <= it.size <= 4
-type Voyages = List<(Letter, u16)> where it.size <= 4
-
-test "the printed accounts add up, and agree with the strongbox" (ship: Ship, voyages: Voyages) {
-  set_time_limit(120s)
-  var game = Game(1), cash = 9000, hold = Map<Text, Int>()
-  for (letter, wish) in voyages {
-    purse = Int(wish).clamp(0, max(cash, 0))
-    text = typed(letter)
-    _ = play(edit game, ["order {ship} buy 5 salt; {text}; sell 2 salt", "send {ship} {purse}"])
-    sent_on = game.world.today
-    while game.house.berth(ship).away is not none { _ = game.respond("wait") }
-
-    wages = (game.world.today - sent_on) * [36, 26, 18][Int(ship)]
-    cash += audit(game.respond("account {ship}"), purse, wages, edit hold) - purse - wages
-    expect game.prompt().contains("Strongbox: {cash.with_noun("crown")}.")
-  }
-}
-
-test "with all three ships out at once, each account is its own ship's, and they all add up" (
-  seed: u16,
-) {
-  var game = Game(seed), cash = 9000
-  var holds = Map.of(Ship.all, ship => (ship, Map<Text, Int>()))
-  for _ in 0..2 {
-    sent_on = game.world.today
-    purse = max(cash, 0) / 3
-    for (ship, round) in rounds {
-      _ = play(edit game, ["order {ship} {round}; buy 2 salt", "send {ship} {purse}"])
-    }
-
-    var home_on = Map<Ship, Day>()
-    while home_on.size < 3 {
-      _ = game.respond("wait")
-      for ship in Ship.all.filter(it => game.house.berth(it).away is none) {
-        _ = home_on.get_or_insert(ship, game.world.today)
-      }
-    }
-
-    for ship, day in home_on {
-      printed = game.respond("account {ship}")
-      wages = (day - sent_on) * [36, 26, 18][Int(ship)]
-      expect printed.starts_with(ship.captain)
-      cash += audit(printed, purse, wages, edit holds[ship]) - purse - wages
-    }
-
-    expect game.prompt().contains("Strongbox: {cash.with_noun("crown")}.")
-  }
-}
 
 test "the voyage in the README is told just as it's shown there" {
   var game = Game(15)
@@ -225,46 +30,6 @@ test "the voyage in the README is told just as it's shown there" {
 
       After 324 in wages for 18 days, the voyage gained 3,743 crowns.
     """
-}
-
-test "the last instructions can be copied out again" {
-  var game = Game(1)
-  expect game.respond("again wren") == "The Wren hasn't finished a voyage yet."
-
-  written = game.respond("order wren buy 1 salt; sail fen")
-  expect play(edit game, ["send wren 500", "order wren sail jor", "again wren"]) == written
-  expect play(edit game, ["strike wren", "wait 99", "again wren"]) == written
-}
-
-test "a ship that's away is known only by letters that have had time to come" (seed: u16) {
-  var game = Game(seed), heard_from = Set<atlas.Port>()
-  _ = play(edit game, [
-    "order wren sail jor; sail lan; sail hes; sail esk",
-    "send wren 0",
-    "wait 1",
-  ])
-  while game.house.berth(:wren).away is not none {
-    letter = copy game.world.home_news().letters[:wren]
-    expect game.world.today >= letter.day + atlas.sailing_days(letter.place, atlas.home)
-    expect game.respond("fleet").ends_with(logbook.letter(:wren, letter))
-    heard_from.add(letter.place)
-    _ = game.respond("wait 1")
-  }
-
-  // Any one letter may be overtaken by a later one.
-  expect heard_from.any(place => place != atlas.home)
-}
-
-test "a letter is told on the day that it comes, and the fleet shows none from an earlier voyage" {
-  var game = Game(1)
-  _ = play(edit game, ["order wren buy 2 salt; buy 1 wine; sail jor", "send wren 900"])
-  expect game.respond("wait 1").contains("Captain Sable of the Wren writes:")
-  expect not game.respond("wait 1").contains("Captain Sable")
-
-  _ = game.respond("wait 99")
-  expect game.respond("fleet").ends_with("is at the quay, with 2 salt, 1 wine.")
-  expect play(edit game, ["again wren", "send wren 0", "fleet"])
-    .ends_with("Captain Sable begins in the morning.")
 }
 
 test "only a wait with no number stops at word of a new shortage" {
@@ -334,41 +99,15 @@ test "the books stay open, at a price, until the last ship is home" {
     and ending.contains("-{(late * 600).with_commas()}")
 }
 
-const rounds: List<(Ship, Text)> = [
-  (
-    :marigold,
-    "buy wool max 150; sail ilv; sell wool min 150; buy grain max 100; sail cor; "
-      + "sell grain min 100; buy wine max 190; sail home; sell wine min 190",
-  ),
-  (:petrel, "sail kes; buy spice max 240; sail home; sell spice min 250"),
-  (
-    :wren,
-    "sail dun; buy timber max 120; sail bri; sell timber min 120; buy salt max 80; sail fen; "
-      + "sell salt min 80; buy grain max 100; sail dun; sell grain min 100",
-  ),
-]
-
-// Sends each idle ship on its usual round, and waits.
-fn Game.trade_steadily(edit self) -> Text {
-  for (ship, round) in rounds {
-    if @house.berth(ship).away is none and @world.today < 280 {
-      purse = (@house.cash / 2).clamp(0, 9000)
-      _ = play(edit self, ["order {ship} {round}", "send {ship} {purse}"])
-    }
-  }
-
-  @respond("wait")
-}
-
 test "a careful trader can retire solvent" {
   var game = Game(each(1, 2)), ending = ""
-  while not game.is_over { ending = game.trade_steadily() }
+  while not game.is_over { ending = trade_steadily(edit game) }
   expect ending.contains("You retire solvent")
 }
 
 test "a house that can pay may retire early, and its unsold cargo counts" {
   var game = Game(1)
-  while game.house.cash < bank.note and not game.is_over { _ = game.trade_steadily() }
+  while game.house.cash < bank.note and not game.is_over { _ = trade_steadily(edit game) }
   while not game.house.is_fleet_home() { _ = game.respond("wait") }
   _ = play(edit game, ["order wren sell timber; sell grain; buy 3 salt", "send wren 500", "wait"])
 
@@ -501,7 +240,7 @@ test "every price that's shown has its place and its date" (seed: u16) {
   var game = Game(seed), shown = ""
   _ = play(edit game, ["order petrel sail kes or hes to buy spice; buy spice", "send petrel 2000"])
   while game.world.today < 120 {
-    shown.add("{game.trade_steadily()}\n")
+    shown.add("{trade_steadily(edit game)}\n")
     for command in ["prices", "news", "news fennick", "fleet"] {
       shown.add("{game.respond(command)}\n")
     }

@@ -1,7 +1,7 @@
 // What the tests of several topics share. A slow model stays with its own topic.
-import ./atlas { Good, Port }
+import ./atlas { Good, Port, Ship }
 import ./calendar { Day }
-import ./game { Game }
+import ./game { Game, house_of, world_of }
 import ./market { Market }
 import ./news { Clearance, News }
 import ./orders { Instruction }
@@ -24,6 +24,33 @@ pub fn game_after(seed: Int, lines: [Str]) -> Game {
 pub fn one_line(instructions: [Text]) -> Text { instructions.join("; ") }
 
 pub fn typed(instructions: [Instruction]) -> Text { one_line(instructions.map(it => it.text())) }
+
+// A round for each ship that pays in most seasons.
+pub const steady_rounds: List<(Ship, Text)> = [
+  (
+    :marigold,
+    "buy wool max 150; sail ilv; sell wool min 150; buy grain max 100; sail cor; "
+      + "sell grain min 100; buy wine max 190; sail home; sell wine min 190",
+  ),
+  (:petrel, "sail kes; buy spice max 240; sail home; sell spice min 250"),
+  (
+    :wren,
+    "sail dun; buy timber max 120; sail bri; sell timber min 120; buy salt max 80; sail fen; "
+      + "sell salt min 80; buy grain max 100; sail dun; sell grain min 100",
+  ),
+]
+
+// Sends each idle ship on its round, and waits.
+pub fn trade_steadily(edit played: Game) -> Text {
+  for (ship, round) in steady_rounds {
+    if house_of(played).berth(ship).away is none and world_of(played).today < 280 {
+      purse = (house_of(played).cash / 2).clamp(0, 9000)
+      _ = play(edit played, ["order {ship} {round}", "send {ship} {purse}"])
+    }
+  }
+
+  played.respond("wait")
+}
 
 // Brings a market's report, as of that day, straight to the port whose news this is. The days pass
 // there until it lands.
