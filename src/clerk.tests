@@ -1,4 +1,32 @@
+import ./game { Game }
 import ./news { Report }
+
+test "the help tells of the price book and the clerk, and how he guesses" {
+  var played = Game(1)
+  help = played.respond("help")
+  for phrase in [
+    "prices [PORT]",
+    "estimate SHIP CROWNS",
+    "ventures SHIP [PORT]",
+    "30 days old",
+    "takes her to be empty",
+  ] {
+    expect help.contains(phrase)
+  }
+}
+
+test "asking the clerk changes nothing" {
+  var played = Game(15)
+  _ = played.respond("order wren buy wool; sail ilv or bri to sell wool; sell wool")
+  var untouched = copy played
+  for line in ["prices ilvane", "ventures wren", "ventures petrel jor", "estimate wren 9000"] {
+    expect played.respond(line).lines().size > 2
+  }
+
+  for line in ["estimate wren 9000", "send wren 9000", "wait 30", "prices", "ventures wren ilv"] {
+    expect played.respond(line) == untouched.respond(line) and played.prompt() == untouched.prompt()
+  }
+}
 
 // A slow model of the clerk's guess, from every report that the house has heard.
 pub fn guess(heard: [Report], place: Port, good: Good, day: Int) -> Int {

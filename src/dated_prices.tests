@@ -2,9 +2,9 @@
 // the day that are shown beside it.
 import ./account { Entry }
 import ./atlas { Good, Port, Ship, home, sailing_days }
-import ./calendar { Day }
+import ./calendar { Day, date }
 import ./game { Game, house_of, world_of }
-import ./helpers { is_month, number, read_day, read_good, read_port }
+import ./helpers { is_month, number, play, read_day, read_good, read_port, trade_steadily }
 import ./market { Prices }
 import ./world { World }
 
@@ -163,5 +163,51 @@ test "every price that's shown was the price in that port on that day" (seed: u1
   for (day, screen) in screens { chronicle.check_screen(screen, day) }
   for phrase in [" spice for ", "Sold no grain", "Had word of", "writes:", "'s account of"] {
     expect screens.any(((_, screen)) => screen.contains(phrase))
+  }
+}
+
+// The only lines that may have a number without a port and a date. None of them gives a price that
+// was seen in a market.
+const priceless = [
+  "Known to have sailed for it",
+  "Fresh prices from",
+  "in wages for",
+  "(holds ",
+  "takes your instructions",
+  "expect him on",
+  "== ",
+]
+
+const season = List.filled_by(200, day => date(day))
+
+fn has_place_and_date(line: Str) -> Bool {
+  Port.all.any(place => line.contains(place.title)) and season.any(day => line.contains(day))
+}
+
+// The test above is stricter, but only waits a day at a time and never asks for a shipping list.
+// This one only looks for a place and a date, but does so in waits of many days and in `news PORT`,
+// with the ships on other rounds.
+test "every price that's shown has its place and its date" (seed: u16) {
+  var played = Game(seed), shown = ""
+  _ = play(edit played, [
+    "order petrel sail kes or hes to buy spice; buy spice",
+    "send petrel 2000",
+  ])
+  while world_of(played).today < 120 {
+    shown.add("{trade_steadily(edit played)}\n")
+    for command in ["prices", "news", "news fennick", "fleet"] {
+      shown.add("{played.respond(command)}\n")
+    }
+  }
+
+  expect shown.contains("(price ") and shown.contains("Had word of")
+  for line in shown.lines().filter(has_digit) {
+    words = line.words().list()
+    is_own_instruction = words[0].ends_with(".")
+    is_reconciliation = words.any(word => word.starts_with("+"))
+    expect has_place_and_date(line)
+      or is_own_instruction
+      or is_reconciliation
+      or priceless.any(phrase => line.contains(phrase))
   }
 }

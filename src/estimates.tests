@@ -138,6 +138,23 @@ test "an estimate is refused as a sailing would be, and begins with the cargo ab
     """
 }
 
+test "an estimate is refused just when a sailing would be, and in the same words" {
+  var played = Game(1)
+  _ = played.respond(each("wait 1", "wait 243"))
+  _ = play(edit played, ["order petrel sail jor", "send petrel {each(0, 9000)}", "wait 1"])
+  ship = each("wren", "petrel")
+  _ = played.respond("order {ship} {each("", "sail fen")}")
+
+  purse = each("0", "9000", "9001", "-1")
+  estimated = played.respond("estimate {ship} {purse}")
+  sent = played.respond("send {ship} {purse}")
+  if sent.contains("takes your instructions") {
+    expect estimated.starts_with("The clerk's estimate")
+  } else {
+    expect estimated == sent
+  }
+}
+
 test "an estimate counts late fees, ends with the warning, and is refused once the note is due" {
   var played = game_after(15, [
     "wait 228",

@@ -51,6 +51,16 @@ test "a worst day of 31 October needs no warning, and staying in port is no cros
   expect played.respond("send wren 0").ends_with("expect him on 23 Sep.\n{warning("1 Nov")}")
 }
 
+test "a ship may be sent on 30 October, and is only warned of if she'll be late" {
+  var played = Game(1)
+  expect play(edit played, ["wait 243", "order wren buy 1 salt", "send wren 0"])
+    .ends_with("on 31 Oct.")
+  expect play(edit played, ["order petrel sail fen", "send petrel 0"]).ends_with("""
+    on 6 Nov. That's after the note falls due.
+    At worst he could be home as late as 12 Nov, after the note falls due.
+    """)
+}
+
 test "forty choices in a row are answered, though their routes are too many to try" {
   var played = Game(15)
   choices = "sail fennick or corvessa or dunmarrow to buy salt;".repeat(40)
