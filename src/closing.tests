@@ -4,7 +4,7 @@ import ./atlas { Good, Ship }
 import ./bank
 import ./calendar { date }
 import ./game { Game, house_of, world_of }
-import ./helpers { game_after, number, play, trade_steadily, unpadded }
+import ./helpers { game_after, number, play, steady_rounds, trade_steadily, unpadded }
 
 test "wages can overdraw the strongbox, and the debt counts at the close" {
   var played = game_after(1, [
@@ -72,6 +72,120 @@ test "a house that can pay may retire early, and its unsold cargo counts" {
 
   expect amounts[0] == house_of(played).cash and ending.contains("salt, sold at Aldermouth")
   expect amounts[..amounts.size - 1].sum() == amounts.last()
+}
+
+test "retiring is refused while a ship is away, or the strongbox is short" {
+  var played = Game(3)
+  expect played.respond("account wren") == "The Wren hasn't finished a voyage yet."
+  expect played.respond("again wren") == "The Wren hasn't finished a voyage yet."
+  expect played.respond("retire")
+    == "The strongbox is 41,000 crowns short of the note. To give up, type quit."
+
+  _ = play(edit played, [
+    "order wren sail home or fen to sell wine; buy 4 wool; sail ilv; sell wool",
+    "send wren 1000",
+  ])
+  expect played.respond("retire") == "You can't close the books until every ship is home."
+
+  expect played.respond("wait 30").contains("the voyage gained 28 crowns.")
+  expect played.respond("retire")
+    == "The strongbox is 40,972 crowns short of the note. To give up, type quit."
+}
+
+test "the closing figures have the auction, the lots that found no buyer, and the late fees" {
+  var played = game_after(4, [
+    "wait 222",
+    "order marigold sail bri; buy salt",
+    "send marigold 4000",
+    "order petrel sail bri; buy salt; sail jor; buy salt",
+    "send petrel 2000",
+    "order wren sail jor; buy salt; sail hes; buy spice",
+    "send wren 3000",
+    "wait 99",
+  ])
+  expect played.respond("wait 99").ends_with("""
+    The note is due. The bank charges 600 crowns a day until your ships are home.
+    Fresh prices from 9 ports.
+    """)
+  expect play(edit played, ["wait 99", "wait 99"]).ends_with("""
+    The books are closed on 6 Nov.
+      In the strongbox                              -1,305
+      85 salt, sold at Aldermouth on 6 Nov           3,655
+      4 salt, which found no buyer                       0
+      The bank's note                              -50,000
+      Fees for 6 days late                          -3,600
+      Balance                                      -51,250
+    You are bankrupt. The bank takes the ships, and in Jorrow they won't hear of it for weeks.
+    """)
+}
+
+test "an overdrawn house can only send an empty purse, and its cargo is set against the debt" {
+  var played = game_after(1, [
+    "order marigold sail kes; buy spice; sail jor; sail lan",
+    "send marigold 9000",
+    "wait 99",
+    "order marigold sell spice",
+  ])
+  expect played.prompt() == "-- Aldermouth, 15 Apr. Strongbox: -1,441 crowns. --"
+  expect played.respond("send marigold 1") == "The strongbox stands at only -1,441 crowns."
+  expect played.respond("estimate marigold 0")
+    .ends_with("After 36 in wages for 1 day, it would gain 17,113 (17,113 a day), cargo aside.")
+  expect played.respond("retire")
+    == "The strongbox is 51,441 crowns short of the note. To give up, type quit."
+  expect played.respond("wait 999").ends_with("""
+    The books are closed on 31 Oct.
+      In the strongbox                              -1,441
+      43 spice, sold at Aldermouth on 31 Oct        10,401
+      The bank's note                              -50,000
+      Balance                                      -41,040
+    You are bankrupt. The bank takes the ships, and in Jorrow they won't hear of it for weeks.
+    """)
+}
+
+test "three ships on steady rounds can pay the note by July" {
+  var played = Game(15)
+  for (ship, round) in steady_rounds { _ = played.respond("order {ship} {round}") }
+  _ = play(edit played, ["send marigold 4500", "send petrel 2250", "send wren 1125", "wait 99"])
+
+  // The ships that are sent again before each later wait, and their purses.
+  sailings: List<List<(Ship, Int)>> = [
+    [(:petrel, 2382)],
+    [(:marigold, 4640)],
+    [(:wren, 3617)],
+    [(:marigold, 7666), (:petrel, 3833)],
+    [(:petrel, 5099)],
+    [(:marigold, 6994)],
+    [(:wren, 6450)],
+    [(:petrel, 7289)],
+    [(:marigold, 7866)],
+    [(:petrel, 8988)],
+    [(:wren, 8396)],
+    [(:marigold, 9000)],
+    [(:petrel, 9000)],
+    [(:marigold, 9000)],
+    [(:wren, 9000)],
+    [(:marigold, 9000), (:petrel, 9000)],
+    [(:petrel, 9000)],
+    [],
+    [],
+  ]
+  for sent in sailings {
+    for (ship, purse) in sent {
+      _ = play(edit played, ["again {ship}", "send {ship} {purse}"])
+    }
+
+    _ = played.respond("wait 99")
+  }
+
+  expect played.respond("retire") == """
+    The books are closed on 2 Jul.
+      In the strongbox                              53,733
+      10 wool, sold at Aldermouth on 2 Jul             935
+      8 spice, sold at Aldermouth on 2 Jul           1,918
+      The bank's note                              -50,000
+      Balance                                        6,586
+    You retire solvent, to two rooms over a chandler's, where nobody duns you.
+    """
 }
 
 // Books a voyage that took no time, and brought home just this.

@@ -35,3 +35,17 @@ test "the voyage that the welcome suggests can be typed as it's written" with sc
     expect ran.stdout.contains("Captain Sable's account of the Wren's voyage:")
   })
 }
+
+test "a blank line only brings the prompt back" with scenarios {
+  prompt = "\n-- Aldermouth, 1 Mar. Strongbox: 9,000 crowns. --\n"
+  scenarios.run(main, autostart: false, () => {
+    expect run_command("--seed 3", input: "\n").stdout == "{guide.welcome(3)}\n{prompt}{prompt}"
+  })
+}
+
+test "a seed that isn't a number is refused, and no game begins" with scenarios {
+  scenarios.run(main, autostart: false, () => {
+    ran = run_command("--seed x")
+    expect ran.exit_code == 2 and ran.stdout == "" and ran.stderr.contains("--seed")
+  })
+}
