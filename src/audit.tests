@@ -2,7 +2,7 @@
 import ./atlas { Good, Ship }
 import ./calendar { Day }
 import ./game { Game, house_of, world_of }
-import ./helpers { game_after, number, one_line, play, steady_rounds, typed }
+import ./helpers { number, one_line, play, steady_rounds, typed }
 import ./orders { Instruction }
 
 test "a long line of instructions is carried out, written home and accounted for, in order" {

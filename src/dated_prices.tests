@@ -1,7 +1,7 @@
 // Reads back every price on the screen, and checks that it really was the price in the port and on
 // the day that are shown beside it.
 import ./account { Entry }
-import ./atlas { Good, Port, Ship, home, sailing_days }
+import ./atlas { Port, Ship, home, sailing_days }
 import ./calendar { Day, date }
 import ./game { Game, house_of, world_of }
 import ./helpers { is_month, number, play, read_day, read_good, read_port, trade_steadily }

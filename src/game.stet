@@ -16,6 +16,7 @@ import ./logbook
 import ./market
 import ./orders
 import ./price_book { PriceBook }
+import ./schedule
 import ./tally { Tally }
 import ./words { Mistake }
 import ./world { Arrival, World }
@@ -115,7 +116,7 @@ fn Game.read_over(self, ship: Ship) -> Text { books.draft(@house, ship) + @late_
 
 // Her worst day, if she could be sent today and might then be home too late.
 fn Game.late_day(self, ship: Ship) -> Day? {
-  spec longest = orders.days_to_go(@house.berth(ship).draft, 0, 0, atlas.home)
+  spec longest = schedule.days_to_go(@house.berth(ship).draft, 0, 0, atlas.home)
   claim if not @would_refuse(ship, 0) and @world.today + 1 + longest > 303 {
     result is some(day) and day == @world.today + 1 + longest
   } else {
@@ -127,7 +128,7 @@ fn Game.late_day(self, ship: Ship) -> Day? {
     return none
   }
 
-  worst = @world.today + 1 + orders.longest_days(berth.draft)
+  worst = @world.today + 1 + schedule.longest_days(berth.draft)
   if worst > bank.due_day { worst } else { none }
 }
 
@@ -184,16 +185,16 @@ fn Game.send(edit self, ship: Ship, purse: Int) -> Text {
   claim fails == (old self).would_refuse(ship, purse)
 
   // She's now due on the date that's given here, which counts from the next morning.
-  spec due = old @world.today + 1 + orders.planned_days((old @house).berth(ship).draft)
+  spec due = old @world.today + 1 + schedule.planned_days((old @house).berth(ship).draft)
   claim if succeeds {
     @house.berth(ship).away is some(departure)
-      and books.day_due(ship, departure, @world.home_news()) == due
+      and schedule.day_due(ship, departure, @world.home_news()) == due
       and date(due) called
   }
 
   @check_ships_may_leave()
 
-  expected = @world.today + 1 + orders.planned_days(@house.berth(ship).draft)
+  expected = @world.today + 1 + schedule.planned_days(@house.berth(ship).draft)
   warning = @late_warning(ship)
   @world.launch(@house.send(ship, purse, @world.today))
 

@@ -54,6 +54,13 @@ pub fn Passage.sailed_on(self) -> Day { @mail.day }
 
 pub fn News.new(place: Port) -> News { News { place, day: 0 } }
 
+// Her captain's latest letter, if he wrote it after that day. One from before she was sent says
+// nothing of this voyage.
+pub fn News.letter_after(self, ship: Ship, day: Day) -> read Letter? {
+  letter = try @letters.get(ship)
+  if letter.day > day { letter } else { none }
+}
+
 pub fn News.pass_day(edit self) {
   claim identical(self, News { ..old self, day: old @day + 1 })
 

@@ -50,8 +50,3 @@ test "an instruction that's unclear is refused, and not guessed at" {
 test "an instruction reads back as it's shown" (instruction: Instruction) {
   expect parse_all(instruction.text().lower_ascii()) == [instruction]
 }
-
-expect planned_days(parse_all("buy wool")) == 0
-
-expect planned_days(parse_all("sail fen; sell wool else jor; sail cor or jor to buy wine"))
-  == 3 + 4 + 3

@@ -4,7 +4,7 @@ import ./atlas { Good, Port, Ship, home, sailing_days }
 import ./calendar { Day }
 import ./market { Deal, Market, Price, Prices, is_felt, is_purchase, is_sale, next_ask, next_bid }
 import ./news { News, Quote }
-import ./orders { Choice, Instruction, Side, Trade, days_to_go, foul_crossing }
+import ./orders { Choice, Instruction, Side, Trade }
 
 const first_step = Step { line: 0, fallback: 0 }
 
@@ -261,35 +261,6 @@ fn best_port(choice: Choice, quotes: [Quote]) -> Port {
   best?.place else choice.ports[0]
 }
 
-// With three days' weather on every crossing in its account, no voyage outlasts its worst day. The
-// last of its orders is left out, since the player didn't write it.
-pub proof fn no_voyage_outlasts_its_worst_day(voyage: Voyage) {
-  spec instructions = voyage.orders[..voyage.orders.size - 1]
-  claim foul_days(voyage.account.entries) <= days_to_go(instructions, 0, 0, home)
-
-  keeps_to_worst_day(voyage, voyage.account.entries.size)
-}
-
-// After `count` entries, the days that are gone and the most that are left still fit.
-proof fn keeps_to_worst_day(voyage: Voyage, count: Size) {
-  require count <= voyage.account.entries.size
-
-  spec instructions = voyage.orders[..voyage.orders.size - 1]
-  spec next = position_after(voyage.orders, voyage.account.entries, count)
-  claim foul_days(voyage.account.entries[..count])
-      + days_to_go(instructions, next.0.line, next.0.fallback, next.1)
-    <= days_to_go(instructions, 0, 0, home)
-
-  if count == 0 { return }
-  keeps_to_worst_day(voyage, count - 1)
-  entry = voyage.account.entries[count - 1]
-  if entry.deed is :chose(_) {
-    orders.no_choice_is_longer(instructions, entry.step.line, 0, entry.place, entry.next)
-  }
-}
-
-spec fn foul_days(entries: [Entry]) -> Int { entries.sum(it => foul_crossing(it.place, it.next)) }
-
 // The rest of this file says, for the claims above, what it means to follow instructions.
 
 spec fn is_step_in(orders: [Instruction], step: Step) -> Bool {
@@ -302,7 +273,7 @@ spec fn is_step_in(orders: [Instruction], step: Step) -> Bool {
 }
 
 // The step that's next, and the port that it's taken in, after the first `count` entries.
-spec fn position_after(orders: [Instruction], entries: [Entry], count: Int) -> (Step, Port) {
+pub spec fn position_after(orders: [Instruction], entries: [Entry], count: Int) -> (Step, Port) {
   entry = entries.get(count - 1) else return (first_step, home)
   if orders.get(entry.step.line) is some(:trade(trade)) and falls_back(trade, entry) {
     (Step { line: entry.step.line, fallback: entry.step.fallback + 1 }, entry.next)
