@@ -3,6 +3,8 @@ import ./account { Cargo }
 import ./calendar { Day, date }
 import ./market { Deal }
 
+// Claims, here and in other modules, spell these out as 50_000, 303 and 600 on purpose. If they
+// named the constants, a slip in one would change the code and the claim together.
 pub const note = 50_000
 pub const due_day = 303  // 31 October.
 

@@ -1,8 +1,8 @@
 // Shows the counting house's books.
 import ./atlas { Good, Ship }
-import ./bank
 import ./calendar { Day, date }
 import ./house { Berth, Departure, House }
+import ./lateness
 import ./logbook
 import ./news { News }
 import ./orders { Instruction }
@@ -84,9 +84,5 @@ fn homecoming(day: Day, today: Day) -> Text {
     "should have been home on {date(day)}."
   }
 
-  sentence + remark_if_late(day)
-}
-
-pub fn remark_if_late(day: Day) -> Str {
-  if day > bank.due_day { " That's after the note falls due." } else { "" }
+  sentence + lateness.remark(day)
 }

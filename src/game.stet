@@ -11,10 +11,10 @@ import ./commands { Command }
 import ./estimates
 import ./guide
 import ./house { House }
+import ./lateness
 import ./letters
 import ./logbook
 import ./market
-import ./orders
 import ./price_book { PriceBook }
 import ./schedule
 import ./tally { Tally }
@@ -61,11 +61,12 @@ fn Game.obey(edit self, command: Command) -> Text {
   // A ship that might be late, if sent now, is as she was before this command and on the same day,
   // or else this reply ends with her warning. So `send` never gives the first one.
   claim every ship: Ship {
-    if @late_day(ship) is not none and not @stands_as_in(old self, ship) {
+    if lateness.day_to_warn_of(@house, ship, @world.today) is not none
+        and not @stands_as_in(old self, ship) {
       succeeds and match command {
         :order(named, _) | :strike(named, _) | :again(named) =>
-          named == ship and result.ends_with(@late_warning(ship))
-        :wait(_) => result.ends_with(@late_reminders())
+          named == ship and result.ends_with(lateness.ship_warning(@house, ship, @world.today))
+        :wait(_) => result.ends_with(lateness.fleet_warnings(@house, @world.today))
         else => false
       }
     }
@@ -112,50 +113,8 @@ spec fn Game.stands_as_in(self, earlier: Game, ship: Ship) -> Bool {
   @world.today == earlier.world.today and @house.berth(ship) == earlier.house.berth(ship)
 }
 
-fn Game.read_over(self, ship: Ship) -> Text { books.draft(@house, ship) + @late_warning(ship) }
-
-// Her worst day, if she could be sent today and might then be home too late.
-fn Game.late_day(self, ship: Ship) -> Day? {
-  spec longest = schedule.days_to_go(@house.berth(ship).draft, 0, 0, atlas.home)
-  claim if not @would_refuse(ship, 0) and @world.today + 1 + longest > 303 {
-    result is some(day) and day == @world.today + 1 + longest
-  } else {
-    result is none
-  }
-
-  berth = @house.berth(ship)
-  if berth.away is not none or berth.draft.is_empty() or @world.today >= bank.due_day {
-    return none
-  }
-
-  worst = @world.today + 1 + schedule.longest_days(berth.draft)
-  if worst > bank.due_day { worst } else { none }
-}
-
-// A line to end a reply about that ship with, if she might be late.
-fn Game.late_warning(self, ship: Ship) -> Text {
-  claim if @late_day(ship) is some(day) { result.contains(date(day)) }
-
-  worst = @late_day(ship) else return ""
-  "\nAt worst he could be home as late as {date(worst)}, after the note falls due."
-}
-
-// The lines to end a wait with, one for each ship that might now be late.
-fn Game.late_reminders(self) -> Text {
-  claim every ship: Ship {
-    if @late_day(ship) is some(day) { result.contains(date(day)) }
-  }
-
-  var lines = ""
-  for ship in Ship.all {
-    worst = @late_day(ship) else continue
-    lines.add(
-      "\nIf you send the {ship.title} now, she could be home as late as {date(worst)}, "
-        + "after the note falls due."
-    )
-  }
-
-  lines
+fn Game.read_over(self, ship: Ship) -> Text {
+  books.draft(@house, ship) + lateness.ship_warning(@house, ship, @world.today)
 }
 
 fn Game.check_ships_may_leave(self) {
@@ -164,25 +123,17 @@ fn Game.check_ships_may_leave(self) {
   }
 }
 
-spec fn Game.would_refuse(self, ship: Ship, purse: Int) -> Bool {
-  berth = @house.berth(ship)
-  @world.today >= 303
-    or berth.away is not none
-    or berth.draft.is_empty()
-    or purse > max(@house.cash, 0)
-}
-
 fn Game.estimate(self, ship: Ship, purse: Int) -> Text {
-  claim fails == @would_refuse(ship, purse)
+  claim fails == @house.would_refuse(ship, purse, @world.today)
 
   @check_ships_may_leave()
 
   reckoned = estimates.work_through(@price_book, @house.plan_voyage(ship, purse))
-  advice.estimate(@price_book, reckoned) + @late_warning(ship)
+  advice.estimate(@price_book, reckoned) + lateness.ship_warning(@house, ship, @world.today)
 }
 
 fn Game.send(edit self, ship: Ship, purse: Int) -> Text {
-  claim fails == (old self).would_refuse(ship, purse)
+  claim fails == (old @house).would_refuse(ship, purse, old @world.today)
 
   // She's now due on the date that's given here, which counts from the next morning.
   spec due = old @world.today + 1 + schedule.planned_days((old @house).berth(ship).draft)
@@ -195,12 +146,12 @@ fn Game.send(edit self, ship: Ship, purse: Int) -> Text {
   @check_ships_may_leave()
 
   expected = @world.today + 1 + schedule.planned_days(@house.berth(ship).draft)
-  warning = @late_warning(ship)
+  warning = lateness.ship_warning(@house, ship, @world.today)
   @world.launch(@house.send(ship, purse, @world.today))
 
   "{ship.captain} takes your instructions and {purse.with_noun("crown")}, and begins in the morning.\n"
     + "With fair winds and no change of plan, expect him on {date(expected)}."
-    + books.remark_if_late(expected)
+    + lateness.remark(expected)
     + warning
 }
 
@@ -285,8 +236,7 @@ fn Game.wait(edit self, days: Int?) -> Text {
     }
 
     if @world.today == bank.due_day {
-      fee = bank.daily_late_fee.with_commas()
-      lines.push("The note is due. The bank charges {fee} crowns a day until your ships are home.")
+      lines.push(lateness.notice_of_fees())
       break
     }
 
@@ -294,7 +244,7 @@ fn Game.wait(edit self, days: Int?) -> Text {
   }
 
   lines.push(letters.fresh_prices(before, @world.home_news()))
-  lines.join("\n") + @late_reminders()
+  lines.join("\n") + lateness.fleet_warnings(@house, @world.today)
 }
 
 data Events { has_homecoming: Bool, has_new_shortage: Bool }

@@ -168,6 +168,12 @@ pub fn House.settle(edit self, account: Account, today: Day) -> Settlement {
   settlement
 }
 
+// She can't be sent on that day with that purse.
+pub spec fn House.would_refuse(self, ship: Ship, purse: Int, today: Day) -> Bool {
+  berth = @berth(ship)
+  today >= 303 or berth.away is not none or berth.draft.is_empty() or purse > max(@cash, 0)
+}
+
 spec fn gain(voyage: Settlement) -> Int {
   voyage.account.cash - voyage.departure.purse - voyage.days * voyage.account.ship.wages
 }

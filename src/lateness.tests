@@ -1,16 +1,15 @@
 // The warning that a ship could be home after the note falls due.
-import ./atlas { Port, Ship, home, sailing_days }
-import ./calendar { Day, date }
+import ./atlas { Port, sailing_days }
 import ./game { Game, house_of, world_of }
 import ./helpers { game_after, play, typed }
-import ./limits { remark }
+import ./limits
 import ./orders { Instruction }
 
 fn warning(day: Str) -> Text {
   "At worst he could be home as late as {day}, after the note falls due."
 }
 
-fn reminder(ship: Str, day: Str) -> Text {
+fn wait_warning(ship: Str, day: Str) -> Text {
   "If you send the {ship} now, she could be home as late as {day}, after the note falls due."
 }
 
@@ -46,7 +45,8 @@ test "a worst day of 31 October needs no warning, and staying in port is no cros
   expect played.respond("order wren {"sail jorrow; sail lantry; ".repeat(6)} sail lantry")
     .ends_with("Then come home.")
 
-  expect played.respond("wait 1") == "No fresh prices have come in.\n{reminder("Wren", "1 Nov")}"
+  expect played.respond("wait 1")
+    == "No fresh prices have come in.\n{wait_warning("Wren", "1 Nov")}"
   expect played.respond("order wren").ends_with("Then come home.\n{warning("1 Nov")}")
   expect played.respond("send wren 0").ends_with("expect him on 23 Sep.\n{warning("1 Nov")}")
 }
@@ -106,8 +106,8 @@ fn remarks(lines: [Instruction]) -> List<Text> {
   var found = List<Text>()
   for at, line in lines {
     :trade(trade) = line else continue
-    limits = [trade.limit] + trade.fallbacks.map(it => it.limit)
-    if limits[..trade.fallbacks.size].any(it => it is none) { found.push(remark(at + 1)) }
+    in_force = [trade.limit] + trade.fallbacks.map(it => it.limit)
+    if in_force[..trade.fallbacks.size].any(it => it is none) { found.push(limits.remark(at + 1)) }
   }
 
   found
@@ -178,7 +178,7 @@ test "instructions that were written while she was away are warned of as she com
   var played = game_after(1, ["wait 230", "order wren sail fen", "send wren 0"])
   expect played.respond("order wren sail jorrow").ends_with("Then come home.")
   expect played.respond("wait 99")
-    .ends_with("\nFresh prices from 8 ports.\n{reminder("Wren", "19 Nov")}")
+    .ends_with("\nFresh prices from 8 ports.\n{wait_warning("Wren", "19 Nov")}")
   expect played.respond("send wren 0").ends_with(warning("19 Nov"))
 }
 
@@ -187,22 +187,22 @@ test "each wait before 31 October warns of the ships at the quay that could now 
 
   expect played.respond("wait 2").ends_with("Fresh prices from Jorrow, Kestrand.")
   expect played.respond("wait 1")
-    == "No fresh prices have come in.\n{reminder("Petrel", "1 Nov")}\n{reminder("Wren", "1 Nov")}"
+    == "No fresh prices have come in.\n{wait_warning("Petrel", "1 Nov")}\n{wait_warning("Wren", "1 Nov")}"
 
   _ = play(edit played, ["send petrel 0", "order petrel sail jorrow"])
-  expect played.respond("wait 1").ends_with("Ilvane, Jorrow.\n{reminder("Wren", "2 Nov")}")
+  expect played.respond("wait 1").ends_with("Ilvane, Jorrow.\n{wait_warning("Wren", "2 Nov")}")
   expect played.respond("wait 99")
-    .ends_with("8 ports.\n{reminder("Petrel", "20 Nov")}\n{reminder("Wren", "8 Nov")}")
+    .ends_with("8 ports.\n{wait_warning("Petrel", "20 Nov")}\n{wait_warning("Wren", "8 Nov")}")
   expect not played.respond("wait 99").contains("If you send") and played.is_over
 }
 
 // What a wait should end with, after its fresh prices.
-fn reminders(played: Game) -> List<Text> {
+fn wait_warnings(played: Game) -> List<Text> {
   Ship.all.filter_map(ship => {
     berth = house_of(played).berth(ship)
     may_leave = world_of(played).today < 303 and berth.away is none and not berth.draft.is_empty()
     worst = worst_day(played, berth.draft)
-    if may_leave and worst > 303 { reminder(ship.title, date(worst)) } else { none }
+    if may_leave and worst > 303 { wait_warning(ship.title, date(worst)) } else { none }
   })
 }
 
@@ -262,7 +262,7 @@ test "whatever the player does, send only gives a warning that he has already ha
     if move is :wait(_) {
       lines = reply.lines()
       prices_at = lines.find_last_where(it => it.contains("resh prices")) else panic("no prices")
-      expect lines[prices_at + 1..].map(it => copy it) == reminders(played)
+      expect lines[prices_at + 1..].map(it => copy it) == wait_warnings(played)
     }
   }
 }
