@@ -1,7 +1,6 @@
 // How the game ends: retiring, the closing auction, late fees and the verdict.
-import ./account { Account, Cargo }
-import ./atlas { Good, Ship }
-import ./bank
+import ./account { Account }
+import ./atlas { Ship }
 import ./calendar { date }
 import ./game { Game, house_of, world_of }
 import ./helpers { game_after, number, play, steady_rounds, trade_steadily, unpadded }

@@ -1,12 +1,12 @@
 // Answers the player's lines. It uses no input or output of its own.
 import unicode/wrapping
-import ./account { Cargo }
 import ./advice
-import ./atlas { Good, Ship }
+import ./atlas { Ship }
 import ./bank { Reckoning }
 import ./books
 import ./calendar { Day, date }
 import ./chart
+import ./closing { are_closing_figures }
 import ./commands { Command }
 import ./estimates
 import ./guide
@@ -14,7 +14,6 @@ import ./house { House }
 import ./lateness
 import ./letters
 import ./logbook
-import ./market
 import ./price_book { PriceBook }
 import ./schedule
 import ./tally { Tally }
@@ -181,41 +180,10 @@ fn Game.close_books(edit self) -> Text {
 
   claim @is_over and @world.today == old @world.today and identical(@house, old @house)
   claim last Reckoning.text returned told and told == result
-  claim before Reckoning.text(figures, _) { are_closing_figures(figures, old self) }
-
-  var auction = List<market.Deal>()
-  for at, good in Good.all {
-    invariant auction.map(deal => deal.good) == Good.all[..at].filter(it => @house.unsold(it) > 0)
-    invariant every deal in auction {
-      market.sells_off(deal, @house.unsold(deal.good), (old @world).home_prices()[Int(deal.good)])
-    }
-
-    invariant every left in Good.all[at..] {
-      @world.home_prices()[Int(left)] == (old @world).home_prices()[Int(left)]
-    }
-
-    lots = @house.unsold(good)
-    if lots > 0 { auction.push(@world.auction(good, lots)) }
-  }
-
-  var cargo: Cargo = [0; 6]
-  for good in Good.all { cargo[Int(good)] = @house.unsold(good) }
+  claim before Reckoning.text(figures, _) { are_closing_figures(figures, old @world, old @house) }
 
   @is_over = true
-  Reckoning { day: @world.today, cash: @house.cash, cargo, auction }.text(atlas.home.title)
-}
-
-// They have today's date, the whole strongbox, every lot that's still aboard, and one sale at home
-// of each of those goods.
-spec fn are_closing_figures(figures: Reckoning, game: Game) -> Bool {
-  prices = game.world.home_prices()
-  figures.day == game.world.today
-    and figures.cash == game.house.cash
-    and every good: Good { figures.cargo[Int(good)] == game.house.unsold(good) }
-    and figures.auction.map(deal => deal.good) == Good.all.filter(it => game.house.unsold(it) > 0)
-    and every deal in figures.auction {
-      market.sells_off(deal, game.house.unsold(deal.good), prices[Int(deal.good)])
-    }
+  closing.reckon(edit @world, @house).text(atlas.home.title)
 }
 
 // This stops when a ship comes home or the note falls due, and with no number of days, at word of a
