@@ -1,16 +1,16 @@
 // Answers the player's lines. It uses no input or output of its own.
-import unicode/wrapping
 import ./advice
 import ./atlas { Ship }
 import ./bank { Reckoning }
 import ./books
-import ./calendar { Day, date }
+import ./calendar { date }
 import ./chart
 import ./closing { are_closing_figures }
 import ./commands { Command }
+import ./diary { WriteUp }
 import ./estimates
 import ./guide
-import ./house { House }
+import ./house { House, Settlement }
 import ./lateness
 import ./letters
 import ./logbook
@@ -18,7 +18,7 @@ import ./price_book { PriceBook }
 import ./schedule
 import ./tally { Tally }
 import ./words { Mistake }
-import ./world { Arrival, World }
+import ./world { World }
 
 pub type Game {
   world: World,
@@ -197,7 +197,8 @@ fn Game.wait(edit self, days: Int?) -> Text {
   before = copy @world.home_news()
   var lines = List<Text>()
   while @world.today - before.day != days {
-    events = @pass_day(edit lines)
+    day = @pass_day()
+    lines.extend(day.lines)
     if @world.today >= bank.due_day and @house.is_fleet_home() {
       lines.push(@close_books())
       return lines.join("\n")
@@ -208,52 +209,21 @@ fn Game.wait(edit self, days: Int?) -> Text {
       break
     }
 
-    if events.has_homecoming or (days is none and events.has_new_shortage) { break }
+    if day.has_homecoming or (days is none and day.has_new_shortage) { break }
   }
 
   lines.push(letters.fresh_prices(before, @world.home_news()))
   lines.join("\n") + lateness.fleet_warnings(@house, @world.today)
 }
 
-data Events { has_homecoming: Bool, has_new_shortage: Bool }
-
-// Adds to `lines` whatever is worth telling of the day.
-fn Game.pass_day(edit self, edit lines: List<Text>) -> Events {
+fn Game.pass_day(edit self) -> WriteUp {
   yesterday = copy @world.home_news()
   seen = @world.pass_day()
   @tally.update(@world.home_news())
   @price_book.update(@world.home_news())
-  headlines = letters.headlines(yesterday, @world.home_news(), @tally)
 
-  var told = copy headlines.lines
-  for account in seen.accounts {
-    told.push(logbook.settlement(@house.settle(account, @world.today)))
-  }
+  var homecomings = List<Settlement>()
+  for account in seen.accounts { homecomings.push(@house.settle(account, @world.today)) }
 
-  // A captain who has just come home has told it all in his account.
-  for ship, letter in @world.home_news().letters {
-    if yesterday.letters.get(ship) != letter and @house.berth(ship).away is not none {
-      told.push(logbook.letter(ship, letter))
-    }
-  }
-
-  if not told.is_empty() {
-    lines.push(day_heading(@world.today, seen.arrivals))
-    lines.extend(told)
-    lines.push("")
-  }
-
-  Events {
-    has_homecoming: not seen.accounts.is_empty(),
-    has_new_shortage: headlines.has_new_shortage,
-  }
-}
-
-fn day_heading(day: Day, arrivals: [Arrival]) -> Text {
-  if arrivals.is_empty() { return "== {date(day)}." }
-
-  ships = arrivals.map(ship => "{ship.name} from {ship.from.title}").join(", ")
-  wrapping
-    .at_spaces("== {date(day)}. Arrived: {ships}.", 76.0, text => F64(text.size))
-    .join("\n   ")
+  diary.write_up(yesterday, @world.home_news(), @tally, @house, seen.arrivals, homecomings)
 }
