@@ -1,6 +1,6 @@
 // What never changes, and so what everyone knows: the ports, their trades and the distances.
 
-// `worth` is a lot's usual price, in crowns, at a port that neither makes the good nor wants it.
+// `worth` is a lot's base price, in crowns, at a port that neither makes the good nor wants it.
 pub table Good | worth: Int {
   grain        | 110
   salt         | 90

@@ -2,8 +2,8 @@
 import unicode/wrapping
 import ./calendar { Day, date }
 import ./house { House, Settlement }
-import ./letters
 import ./logbook
+import ./market_news
 import ./news { News }
 import ./tally { Tally }
 import ./world { Arrival }
@@ -20,7 +20,7 @@ pub fn write_up(
   arrivals: [Arrival],
   homecomings: [Settlement],
 ) -> WriteUp {
-  headlines = letters.headlines(yesterday, today, tally)
+  headlines = market_news.headlines(yesterday, today, tally)
   var lines = copy headlines.lines
   for voyage in homecomings { lines.push(logbook.settlement(voyage)) }
 

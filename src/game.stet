@@ -2,18 +2,18 @@
 import ./advice
 import ./atlas { Ship }
 import ./bank { Reckoning }
-import ./books
 import ./calendar { date }
 import ./chart
 import ./closing { are_closing_figures }
 import ./commands { Command }
 import ./diary { WriteUp }
 import ./estimates
+import ./fleet
 import ./guide
 import ./house { House, Settlement }
 import ./lateness
-import ./letters
 import ./logbook
+import ./market_news
 import ./price_book { PriceBook }
 import ./schedule
 import ./tally { Tally }
@@ -75,10 +75,10 @@ fn Game.obey(edit self, command: Command) -> Text {
   claim never uses Reckoning.text except [Game.close_books]
 
   match command {
-    :prices => letters.price_table(@world.home_news())
-    :price_history(place) => letters.price_history(@price_book, place)
-    :news => letters.rumors(@world.home_news(), @tally)
-    :shipping(place) => letters.shipping_list(@world.home_news(), place)
+    :prices => market_news.price_table(@world.home_news())
+    :price_history(place) => market_news.price_history(@price_book, place)
+    :news => market_news.rumors(@world.home_news(), @tally)
+    :shipping(place) => market_news.shipping_list(@world.home_news(), place)
     :ventures(ship, from) => advice.best_cargoes(@price_book, ship, @house.berth(ship), from)
     :order(ship, instructions) => {
       @house.write(ship, instructions)
@@ -92,8 +92,8 @@ fn Game.obey(edit self, command: Command) -> Text {
       @house.write_again(ship)
       @read_over(ship)
     }
-    :fleet => books.fleet(@house, @world.home_news())
-    :due => books.due(@house, @world.home_news())
+    :fleet => fleet.overview(@house, @world.home_news())
+    :due => fleet.due(@house, @world.home_news())
     :estimate(ship, purse) => @estimate(ship, purse)
     :send(ship, purse) => @send(ship, purse)
     :account(ship) => logbook.settlement(@house.last_voyage(ship))
@@ -113,7 +113,7 @@ spec fn Game.stands_as_in(self, earlier: Game, ship: Ship) -> Bool {
 }
 
 fn Game.read_over(self, ship: Ship) -> Text {
-  books.draft(@house, ship) + lateness.ship_warning(@house, ship, @world.today)
+  fleet.draft(@house, ship) + lateness.ship_warning(@house, ship, @world.today)
 }
 
 fn Game.check_ships_may_leave(self) {
@@ -212,7 +212,7 @@ fn Game.wait(edit self, days: Int?) -> Text {
     if day.has_homecoming or (days is none and day.has_new_shortage) { break }
   }
 
-  lines.push(letters.fresh_prices(before, @world.home_news()))
+  lines.push(market_news.fresh_prices(before, @world.home_news()))
   lines.join("\n") + lateness.fleet_warnings(@house, @world.today)
 }
 

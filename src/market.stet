@@ -18,7 +18,9 @@ pub type Market {
   shortage: Shortage? = none,
 }
 
-pub fn usual_price(place: Port, good: Good) -> Price {
+// The market's own level, which its price drifts back to. The player is never shown it, and his
+// "usual" price is PriceBook.usual.
+pub fn base_price(place: Port, good: Good) -> Price {
   percent = if good == place.makes {
     55
   } else if good == place.wants or good == place.also_wants {
@@ -32,7 +34,7 @@ pub fn usual_price(place: Port, good: Good) -> Price {
 
 pub fn Market.new(place: Port) -> Market {
   var prices: Prices = [1; 6]
-  for good in Good.all { prices[Int(good)] = usual_price(place, good) }
+  for good in Good.all { prices[Int(good)] = base_price(place, good) }
   Market { place, prices }
 }
 
@@ -100,12 +102,10 @@ pub fn Market.buy(edit self, good: Good, wanted: Size, ceiling: Price, purse: In
 
 pub fn Market.short_of(self) -> Good? {
   good = try @shortage?.good
-  if @price(good) > usual_price(@place, good) * 5 / 4 { good } else { none }
+  if @price(good) > base_price(@place, good) * 5 / 4 { good } else { none }
 }
 
-fn shortage_price(place: Port, good: Good) -> Price {
-  usual_price(place, good) + good.worth * 3 / 2
-}
+fn shortage_price(place: Port, good: Good) -> Price { base_price(place, good) + good.worth * 3 / 2 }
 
 pub fn Market.run_short(edit self, good: Good, days: Int) {
   @shortage = Shortage { good, days_left: days }
@@ -130,7 +130,7 @@ pub fn Market.pass_day(edit self, edit rng: random.Rng) {
 // A price closes a little of the gap to its level, and wanders a little.
 fn Market.drift(edit self, good: Good, edit rng: random.Rng) {
   price = @price(good)
-  level = if @short_of() == good { shortage_price(@place, good) } else { usual_price(@place, good) }
+  level = if @short_of() == good { shortage_price(@place, good) } else { base_price(@place, good) }
   hundredths = (level - price) * 5 + price * rng.between(-2, 2)
 
   // Rounding at random keeps a small gap from lasting forever. A price never falls to nothing.

@@ -74,10 +74,10 @@ fn Market.deal(edit self, side: orders.Side, lots: Size, edit gained: Int, edit 
   loaded += sign * deal.lots
 }
 
-test "a market that's left alone returns to its usual price" (seed: u32) {
+test "a market that's left alone returns to its base price" (seed: u32) {
   var market = grain_at(each(1, 900)), rng = random.new(seed)
   for _ in 0..150 { market.drift(:grain, edit rng) }
-  expect 125 <= market.price(:grain) <= 210  // Corvessa usually pays 165.
+  expect 125 <= market.price(:grain) <= 210  // The base price at Corvessa is 165.
 }
 
 test "a famine holds the price up until its days run out" (seed: u32) {
@@ -104,8 +104,8 @@ test "enough grain ends a famine early" {
   expect market.short_of() is none
 }
 
-test "a shortage is over once the price is within a quarter of usual" {
-  price: Price = each(206, 207)  // Corvessa usually pays 165.
+test "a shortage is over once the price is within a quarter of the base price" {
+  price: Price = each(206, 207)  // The base price at Corvessa is 165.
   market = Market { ..grain_at(price), shortage: Shortage { good: :grain, days_left: 30 } }
   expect (market.short_of() is none) == (price == 206)
 }

@@ -11,7 +11,7 @@ pub data Clearance { day: Day, ship: Text, good: Good, lots: Size, to: Port }
 pub data Report { place: Port, day: Day, prices: Prices, shortage: Good?, cleared: List<Clearance> }
 
 pub fn Report.is_glutted(self, good: Good) -> Bool {
-  @price(good) <= market.usual_price(@place, good) * 2 / 3
+  @price(good) <= market.base_price(@place, good) * 2 / 3
 }
 
 pub fn Report.price(self, good: Good) -> Price { @prices[Int(good)] }

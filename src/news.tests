@@ -41,8 +41,8 @@ test "a captain's earlier letter doesn't replace a later one that overtook it" {
   expect home.letters[:wren] == Letter { place: :ilvane, day: 6, entries: [] }
 }
 
-test "a glut is two thirds of the usual price, or less" {
-  price: Price = each(110, 111)  // Corvessa usually pays 165 for grain.
+test "a glut is two thirds of the base price, or less" {
+  price: Price = each(110, 111)  // Grain's base price at Corvessa is 165.
   report = Report { place: :corvessa, day: 0, prices: [price; 6], shortage: none, cleared: [] }
   expect report.is_glutted(:grain) == (price == 110)
 }

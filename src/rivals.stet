@@ -5,8 +5,8 @@ import ./atlas { Good, Port, sailing_days }
 import ./market { Market, Price, is_felt }
 import ./news { News }
 
-pub data Cargo { good: Good, lots: Size }
-pub data Rival { cargo: Cargo? = none }
+pub data Consignment { good: Good, lots: Size }
+pub data Rival { cargo: Consignment? = none }
 
 pub fn Rival.aboard(self, good: Good) -> Size {
   if @cargo is some(cargo) and cargo.good == good { cargo.lots } else { 0 }
@@ -18,7 +18,7 @@ table Stake | lots: Size | crowns: Size {
   bold      | 50         | 16_000
 }
 
-data Venture { good: Good, to: Port, rumored_price: Price, stake: Stake }
+data Speculation { good: Good, to: Port, rumored_price: Price, stake: Stake }
 
 // Sells the cargo, loads another, and returns the port to sail for.
 pub fn Rival.trade(edit self, edit market: Market, news: News, edit rng: random.Rng) -> Port {
@@ -33,20 +33,20 @@ pub fn Rival.trade(edit self, edit market: Market, news: News, edit rng: random.
     // Having come all this way, a merchant takes a heavy loss before hawking the rest next door.
     sold = market.sell(cargo.good, cargo.lots, cargo.good.worth * 4 / 10).lots
     if sold < cargo.lots {
-      @cargo = Cargo { good: cargo.good, lots: cargo.lots - sold }
+      @cargo = Consignment { good: cargo.good, lots: cargo.lots - sold }
       return neighbor(market.place, edit rng)
     }
   }
 
-  venture = best_venture(market, news, edit rng) else return neighbor(market.place, edit rng)
-  ceiling = max(1, venture.rumored_price * 8 / 10)
-  deal = market.buy(venture.good, venture.stake.lots, ceiling, venture.stake.crowns)
-  if deal.lots > 0 { @cargo = Cargo { good: deal.good, lots: deal.lots } }
-  venture.to
+  plan = best_speculation(market, news, edit rng) else return neighbor(market.place, edit rng)
+  ceiling = max(1, plan.rumored_price * 8 / 10)
+  deal = market.buy(plan.good, plan.stake.lots, ceiling, plan.stake.crowns)
+  if deal.lots > 0 { @cargo = Consignment { good: deal.good, lots: deal.lots } }
+  plan.to
 }
 
-fn best_venture(market: Market, news: News, edit rng: random.Rng) -> Venture? {
-  var best: Venture? = none, best_appeal = 0
+fn best_speculation(market: Market, news: News, edit rng: random.Rng) -> Speculation? {
+  var best: Speculation? = none, best_appeal = 0
   for to in Port.all {
     if to == market.place { continue }
 
@@ -57,7 +57,7 @@ fn best_venture(market: Market, news: News, edit rng: random.Rng) -> Venture? {
       hunch = rng.between(60, 140)
       appeal = profit * hunch / (sailing_days(market.place, to) + 4)
       if appeal > best_appeal {
-        best = Venture { good, to, rumored_price: report.price(good), stake }
+        best = Speculation { good, to, rumored_price: report.price(good), stake }
         best_appeal = appeal
       }
     }

@@ -15,19 +15,19 @@ test "every merchant who hears of a famine sails there with grain, however late"
 
   var rival = Rival {}, market = Market(:fennick)
   expect rival.trade(edit market, news, edit rng) == :corvessa
-  expect rival.cargo == Cargo { good: :grain, lots: 50 }
+  expect rival.cargo == Consignment { good: :grain, lots: 50 }
 }
 
 test "a merchant who has heard nothing sells, and sails on empty" (seed: u32) {
-  var rival = Rival { cargo: Cargo { good: :salt, lots: 10 } }
+  var rival = Rival { cargo: Consignment { good: :salt, lots: 10 } }
   var market = Market(:fennick), rng = random.new(seed)
   expect rival.trade(edit market, News(:fennick), edit rng) != :fennick
   expect rival.cargo is none and market.price(:salt) < Market(:fennick).price(:salt)
 }
 
 test "a merchant won't give a cargo away in a glut" (seed: u32) {
-  var rival = Rival { cargo: Cargo { good: :grain, lots: 50 } }
+  var rival = Rival { cargo: Consignment { good: :grain, lots: 50 } }
   var market = Market(:fennick), rng = random.new(seed)
   _ = rival.trade(edit market, News(:fennick), edit rng)
-  expect market.price(:grain) == 44 and rival.cargo == Cargo { good: :grain, lots: 34 }
+  expect market.price(:grain) == 44 and rival.cargo == Consignment { good: :grain, lots: 34 }
 }

@@ -3,7 +3,7 @@ import ./helpers { deliver }
 const empty: Cargo = [0; 6]
 const thirty_grain: Cargo = [30, 0, 0, 0, 0, 0]
 
-// Sails a whole voyage among markets that start at their usual prices, with no news of any.
+// Sails a whole voyage among markets that start at their base prices, with no news of any.
 fn sail(instructions: [Instruction], purse: Size, cargo: Cargo) -> Account {
   var voyage = Voyage(:petrel, instructions, purse, cargo)
   var markets = Map.of(Port.all, place => (place, Market(place))), here = home
@@ -21,7 +21,7 @@ fn story(instructions: Str, purse: Size = 0, cargo: Cargo = empty) -> Text {
     .join(", ")
 }
 
-// Grain is usually 60 at Fennick, 110 at Aldermouth and Brinewick, and 165 at Corvessa and
+// Grain starts at 60 at Fennick, 110 at Aldermouth and Brinewick, and 165 at Corvessa and
 // Dunmarrow.
 test "a captain takes his instructions in order, and then comes home" {
   expect story("sail fen; buy grain; sail cor; sell grain", purse: 9000)
@@ -54,7 +54,7 @@ test "a full hold or an empty purse is no reason to try a fallback" {
   expect story("sell salt else bri") == "aldermouth: sell 0 (finished), to aldermouth"
 }
 
-// Spice is usually 390 at Aldermouth, and 143 at Kestrand.
+// Spice starts at 390 at Aldermouth, and 143 at Kestrand.
 test "a purse that's smaller than the limit is still taken to the fallback" {
   expect story("buy spice max {each(200, 240, 250, 390)} else kes", purse: 240)
     == "aldermouth: buy 0 (price), kestrand: buy 1 (purse), to aldermouth"
@@ -119,7 +119,7 @@ test "an order for more lots than any ship could hold just fills the hold" {
     == "aldermouth: buy 40 (hold), to aldermouth"
 }
 
-// Salt is usually 49 at Brinewick, so that market has taken all that it will after 48 lots.
+// Salt starts at 49 at Brinewick, so that market has taken all that it will after 48 lots.
 test "a market that will take no more stops a sale, as a limit would" {
   var voyage =
     Voyage(:marigold, orders.parse_all("sail bri; sell salt else fen"), 0, [0, 50, 0, 0, 0, 0])
@@ -129,7 +129,7 @@ test "a market that will take no more stops a sale, as a limit would" {
   expect brinewick.price(:salt) == 1 and voyage.account.aboard(:salt) == 2
 }
 
-// Wine is usually 315 at Aldermouth, so 30 lots take it below 240, where the price's step changes.
+// Wine starts at 315 at Aldermouth, so 30 lots take it below 240, where the price's step changes.
 test "selling a cargo and buying it back in dribs and drabs doesn't pay" {
   cargo: Cargo = [0, 0, 0, 0, 30, 0]
   dribs = "buy 2 wine; sell 1 wine; buy 1 wine; sell 1 wine;".repeat(30)

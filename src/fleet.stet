@@ -1,4 +1,4 @@
-// Shows the counting house's books.
+// Shows what the house knows of its ships: their instructions, where they are and when they're due.
 import ./atlas { Good, Ship }
 import ./calendar { Day, date }
 import ./house { Berth, Departure, House }
@@ -34,7 +34,7 @@ fn remarks_on_fallbacks(instructions: [Instruction]) -> Text {
 }
 
 // A ship that's away is known only by her captain's letters.
-pub fn fleet(house: House, news: News) -> Text {
+pub fn overview(house: House, news: News) -> Text {
   Ship.all
     .map(ship => {
       berth = house.berth(ship)

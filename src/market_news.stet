@@ -1,8 +1,9 @@
-// Shows the news that has reached the counting house.
+// Shows the prices, shortages and shipping lists that have reached the counting house. A captain's
+// letters are shown by logbook.stet.
 import unicode
 import ./atlas { Good, Port, sailing_days }
 import ./calendar { date }
-import ./news { News, Quote, Report }
+import ./news { News, Report }
 import ./price_book { PriceBook }
 import ./tally { Tally }
 
