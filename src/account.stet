@@ -62,6 +62,10 @@ pub fn Account.room(self) -> Size { @ship.hold - lots_in(@cargo) }
 pub fn Account.crowns(self, side: Side) -> Int { @entries.sum(it => it.crowns(side)) }
 pub fn Account.lots(self, side: Side, good: Good) -> Int { @entries.sum(it => it.lots(side, good)) }
 
+// What the crew are owed if the voyage takes that many days, and what it gains after that.
+pub fn Account.wages(self, days: Int) -> Int { days * @ship.wages }
+pub fn Account.profit(self, days: Int) -> Int { @cash - @cash_out - @wages(days) }
+
 // It's the same voyage, and nothing that had been written has been changed.
 pub spec fn Account.is_sequel_to(self, earlier: Account) -> Bool {
   @ship == earlier.ship

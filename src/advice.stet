@@ -1,5 +1,5 @@
 // Shows what the clerk has worked out. Each figure comes with the real reports that he went by.
-import ./account { lots_in }
+import ./account { Account, lots_in }
 import ./atlas { Good, Port, Ship }
 import ./bank
 import ./calendar { Day, date }
@@ -24,23 +24,24 @@ pub fn estimate(book: PriceBook, reckoned: Estimate) -> Text {
     if entry.next != entry.place { lines.push("{heading}Would sail for {entry.next.title}.") }
   }
 
-  lines.extend(logbook.ending(account, summary(reckoned, book.today)))
+  lines.extend(logbook.ending(account, summary(account, reckoned.days, book.today)))
   lines.join("\n")
 }
 
-fn summary(reckoned: Estimate, today: Day) -> List<Text> {
-  daily = reckoned.profit().abs() / reckoned.days
+fn summary(account: Account, days: Int, today: Day) -> List<Text> {
+  profit = account.profit(days)
+  daily = profit.abs() / days
   var sentences: List<Text> = [
-    "After {reckoned.wages().with_commas()} in wages for {reckoned.days.with_noun("day")}, "
-      + "it would {outcome(reckoned.profit())} ({daily.with_commas()} a day)",
+    "After {account.wages(days).with_commas()} in wages for {days.with_noun("day")}, "
+      + "it would {outcome(profit)} ({daily.with_commas()} a day)",
   ]
 
-  home_on = today + reckoned.days
+  home_on = today + days
   if bank.days_late(home_on) > 0 {
     fees = bank.late_fees(home_on)
     sentences.push(
       "After {fees.with_commas()} in fees for {bank.days_late(home_on).with_noun("day")} late, "
-        + "it would {outcome(reckoned.profit() - fees)}"
+        + "it would {outcome(profit - fees)}"
     )
   }
 

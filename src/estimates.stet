@@ -13,9 +13,6 @@ import ./voyage { Voyage, has_arrived }
 // Every price in the voyage's account is one that he expects, and none was seen.
 pub data Estimate { voyage: Voyage, days: Int } where days >= 1
 
-pub fn Estimate.wages(self) -> Int { @days * @voyage.account.ship.wages }
-pub fn Estimate.profit(self) -> Int { @voyage.account.cash - @voyage.account.cash_out - @wages() }
-
 // The book's trends, except where the voyage has moved a price.
 type Outlook = Map<(Port, Good), Trend>
 

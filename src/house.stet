@@ -14,9 +14,6 @@ pub data Departure { day: Day, instructions: List<Instruction>, purse: Size }
 // A voyage that's over and paid off.
 pub data Settlement { departure: Departure, account: Account, days: Size }
 
-pub fn Settlement.wages(self) -> Int { @days * @account.ship.wages }
-pub fn Settlement.profit(self) -> Int { @account.cash - @account.cash_out - @wages() }
-
 pub data Berth {
   draft: List<Instruction> = [],  // For the next voyage.
   cargo: Cargo = [0; 6],          // As it was when the ship was last at home.
@@ -153,7 +150,7 @@ pub fn House.plan_voyage(self, ship: Ship, purse: Int) -> Voyage {
 
 // Takes in the captain's purse and pays off the crew. Unsold cargo stays aboard.
 pub fn House.settle(edit self, account: Account, today: Day) -> Settlement {
-  claim result.account == account and @cash == old @cash + account.cash - result.wages()
+  claim result.account == account and @cash == old @cash + account.cash - account.wages(result.days)
   claim @berths[account.ship].cargo == account.cargo and @berths[account.ship].away is none
   claim (old @berths)[account.ship].away == result.departure
   claim result.days == today - result.departure.day and @settled == old @settled + [result]
@@ -163,7 +160,7 @@ pub fn House.settle(edit self, account: Account, today: Day) -> Settlement {
   berth.cargo = account.cargo
 
   settlement = Settlement { departure, account, days: today - departure.day }
-  @cash += account.cash - settlement.wages()
+  @cash += account.cash - account.wages(settlement.days)
   @settled.push(settlement)
   settlement
 }

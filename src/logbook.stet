@@ -11,9 +11,10 @@ import ./orders { Side }
 pub fn settlement(voyage: Settlement) -> Text {
   account = voyage.account
   days = voyage.days.with_noun("day")
-  wages = voyage.wages().with_commas()
-  outcome = if voyage.profit() >= 0 { "gained" } else { "lost" }
-  crowns = voyage.profit().abs().with_noun("crown")
+  wages = account.wages(voyage.days).with_commas()
+  profit = account.profit(voyage.days)
+  outcome = if profit >= 0 { "gained" } else { "lost" }
+  crowns = profit.abs().with_noun("crown")
 
   var lines: List<Text> = ["{account.ship.captain}'s account of the {account.ship.title}'s voyage:"]
   lines.extend(entries(account.entries))
