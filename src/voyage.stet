@@ -298,9 +298,8 @@ spec fn obeys(instruction: Instruction, entry: Entry) -> Bool {
       at = entry.step.fallback
       if side != trade.side or deal.good != trade.good or at > trade.fallbacks.size { return false }
 
-      limit = if at == 0 { trade.limit } else { trade.fallbacks[at - 1].limit }
       next = if falls_back(trade, entry) { trade.fallbacks[at].to } else { entry.place }
-      entry.next == next and keeps_limit(side, deal, stop, limit)
+      entry.next == next and keeps_limit(side, deal, stop, limit_at(trade, entry.step))
     }
     else => false
   }
@@ -431,8 +430,7 @@ pub spec fn is_true_deal(entry: Entry, prices: Prices) -> Bool {
 spec fn is_true_entry(orders: [Instruction], entry: Entry, prices: Prices, news: News) -> Bool {
   if entry.day != news.day or entry.place != news.place { return false }
   match entry.deed {
-    :traded(:buy, deal, _) => is_purchase(deal, prices, prices_left_by(entry, prices))
-    :traded(:sell, deal, _) => is_sale(deal, prices, prices_left_by(entry, prices))
+    :traded(_, _, _) => is_true_deal(entry, prices)
     :chose(weighed) => {
       orders.get(entry.step.line) is some(:choose(choice))
         and weighed == word_of(choice, prices, news)
