@@ -31,7 +31,7 @@ None.
 - Wages run from the day that a ship is sent, and can overdraw the strongbox. A purse can't. Unsold cargo stays aboard for the next voyage.
 
 ### News
-- A report has the prices at which its market closed that day. A rumor is a true report that has grown old, and rivals take it at face value.
+- A rumor is a true report that has grown old, and rivals take it at face value.
 - A captain writes from each port that he sails from, of what he did there. From a call at home in mid-voyage, where he keeps his purse, he writes all that he has done since he last sailed from home. A port keeps only the latest report from each port and the latest letter from each captain, so one that's overtaken is never read.
 - `news PORT` lists the cargoes of 12 days. "Known to have sailed for it", in `news` and in a wait, counts once each cargo that those lists could have shown me since 1 March, whether I looked or not, unless it could have landed by the date of the shortage's report.
 - `wait` stops early only when a ship ends her voyage or the note falls due, or, if it has no number, at word of a new shortage.
@@ -51,8 +51,8 @@ None.
 - When `order`, `strike` or `again` lists instructions, even while she's away, one remark follows for each buy or sell that has an "else" with no limit in force just before it. They come in order, before any warning.
 
 ### The ending
-- No ship may be sent on or after 31 October. The books close by themselves once that day has come and every ship is home. Retiring early takes every ship at home, and the whole note in the strongbox.
-- When the books close, unsold cargo is sold at home. Lots that are left once the price is down to 1 crown are listed as having found no buyer. Solvent means that the strongbox, with what the cargo fetched, covers the note and any late fees.
+- No ship may be sent on or after 31 October. The books close by themselves once that day has come and every ship is home.
+- When the books close, unsold cargo is sold at home. Lots that are left once the price is down to 1 crown are listed as having found no buyer.
 
 ### Typing and printing
 - A number may have commas between its thousands, or one after it. With a comma anywhere else, it's refused.

@@ -1,6 +1,31 @@
 // The examples in README.md.
 import ./game { Game }
-import ./helpers { play }
+import ./helpers { number, play }
+
+const readme: [u8] = embed "../README.md"
+
+// An input block is typed into the game that its first line starts, or else into the last one. The
+// output block after it is the end of the last answer.
+test "every example in the README runs as it's shown" {
+  text = readme.utf8() else panic("the README is text")
+  var played = Game(0), answer = "", kinds = List<Text>()
+  for at, block in text.split_text("```").list() {
+    if at % 2 == 0 { continue }
+
+    lines = block.lines()
+    kinds.push(lines[0])
+    if lines[0] == "output" {
+      expect answer.lines().last_items(lines.size - 1) == lines[1..]
+    } else if lines[1].strip_prefix("tmp/main --seed ") is some(seed) {
+      played = Game(number(seed))
+      answer = play(edit played, lines[2..])
+    } else {
+      answer = play(edit played, lines[1..])
+    }
+  }
+
+  expect not kinds.is_empty() and kinds.chunks(2).all(pair => pair.join(" ") == "input output")
+}
 
 test "the voyage in the README is told just as it's shown there" {
   var played = Game(15)
